@@ -1,0 +1,18 @@
+# Notes
+
+## Open questions about the spec
+- **Does the dry threshold hold in a season whose correction lost its test?** No. The threshold is
+  part of the correction, so that season has none, and its drizzle stays as it was forecast.
+- **What if the raw rain forecast is itself negative?** Weather models give values such as -0.002.
+  Anything from -1 to 0 counts as zero, and comes out as zero even in a season that isn't
+  corrected. Anything lower is probably a code for a missing value, and is refused.
+- **What does "beat" mean?** A strictly smaller mean absolute error on that season's withheld
+  months. A tie loses, and no margin is asked for, so a narrow win may be luck.
+
+## Rules that must always hold
+1. My forecast is only changed by a correction that beat the raw forecast on withheld months.
+2. The months that test a correction played no part in learning it.
+3. For the same date, a higher forecast never gives me a lower result.
+4. Rain is never negative.
+5. A day that's forecast below the dry threshold becomes exactly zero.
+6. A call that's refused leaves all of my forecasts as they were.
