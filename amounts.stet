@@ -1,0 +1,44 @@
+// Temperatures and rainfall, as callers give them and as the library works with them.
+//
+// Callers use floats. The library uses whole thousandths, so that interpolation and the comparison
+// of errors are exact, and don't depend on the order of the history.
+
+// No weather on record is outside these ranges in °C, °F, millimeters or inches, but the usual
+// codes for a missing value are, such as -999 and 9999. A model's rain can be a little below zero.
+pub table Quantity | lowest_forecast: F64 | lowest_reading: F64 | highest: F64 {
+  temperature      | -200.0               | -200.0              | 200.0
+  rain             | -1.0                 | 0.0                 | 2000.0
+}
+
+// A value of either quantity, in the caller's unit.
+pub type Value = F64 where -2000.0 <= it <= 2000.0
+
+// A Value in thousandths of that unit.
+pub type Amount = Int where -2_000_000 <= it <= 2_000_000
+
+pub fn Quantity.accepts_forecast(self, value: F64) -> Bool { @lowest_forecast <= value <= @highest }
+
+pub fn Quantity.accepts_reading(self, value: F64) -> Bool { @lowest_reading <= value <= @highest }
+
+// Returns a forecast as it stands when there's no correction. Only rain below zero is changed.
+pub fn Quantity.raw(self, forecast: Value) -> Value {
+  if self is :rain and forecast <= 0.0 { 0.0 } else { forecast }
+}
+
+pub fn to_amount(value: Value) -> Amount {
+  claim F64(result) == (value * 1000.0).round()
+
+  (value * 1000.0).round().to_int() else panic("a Value is finite and small")
+}
+
+pub fn to_float(thousandths: Int) -> F64 { F64(thousandths) / 1000.0 }
+
+pub proof fn to_amount_keeps_order(low: Value, high: Value) {
+  require low <= high
+
+  claim to_amount(low) <= to_amount(high)
+
+  prove low * 1000.0 <= high * 1000.0
+  prove (low * 1000.0).round() <= (high * 1000.0).round()
+  prove F64(to_amount(low)) <= F64(to_amount(high))
+}
