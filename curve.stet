@@ -1,0 +1,105 @@
+// A quantile mapping: a line that never falls, from what was forecast to what the station read.
+
+must not panic
+
+import ./amounts { Amount }
+
+// A forecast, and the reading that had the same rank in the history.
+pub data Knot { forecast: Amount, reading: Amount }
+
+pub type Curve { pub readonly knots: List<Knot> }
+  claim @knots.size > 0
+  claim is_rising(@knots)
+
+spec fn is_rising(knots: [Knot]) -> Bool {
+  every j in 0..knots.size {
+    every i in 0..j {
+      knots[i].forecast < knots[j].forecast and knots[i].reading <= knots[j].reading
+    }
+  }
+}
+
+// Returns the curve that changes nothing.
+pub fn Curve.identity() -> Curve { Curve { knots: [Knot { forecast: 0, reading: 0 }] } }
+
+// Matches the distribution of the forecasts to that of the readings.
+//
+// The n days are cut into about √n bands by rank, with a knot in the middle of each. So a longer
+// history gives both a finer curve and a steadier one, and one freak reading doesn't set its end.
+pub fn Curve.fit(forecasts: [Amount], readings: [Amount]) -> Curve {
+  proved require forecasts.size == readings.size and forecasts.size > 0
+  proved require forecasts.is_sorted() and readings.is_sorted()
+
+  claim every knot in result.knots { is_matched(knot, forecasts, readings) }
+
+  bands = forecasts.size.isqrt()
+  band_size = forecasts.size / bands
+  first_rank = (forecasts.size - (bands - 1) * band_size) / 2
+
+  var knots: List<Knot> = [knot_at(forecasts, readings, first_rank)]
+  for band in 1..bands {
+    invariant knots.size > 0 and is_rising(knots)
+    invariant every kept in knots { is_matched(kept, forecasts, readings) }
+
+    knot = knot_at(forecasts, readings, first_rank + band * band_size)
+    last = knots[knots.size - 1]
+    if knot.forecast > last.forecast { knots.push(knot) }
+  }
+
+  Curve { knots }
+}
+
+// Says that the knot's reading has a rank that its forecast has too.
+spec fn is_matched(knot: Knot, forecasts: [Amount], readings: [Amount]) -> Bool {
+  any rank in 0..min(forecasts.size, readings.size) {
+    forecasts[rank] == knot.forecast and readings[rank] == knot.reading
+  }
+}
+
+fn knot_at(forecasts: [Amount], readings: [Amount], rank: Int) -> Knot {
+  proved require forecasts.size == readings.size and forecasts.is_sorted()
+  proved require 0 <= rank < forecasts.size
+
+  claim is_matched(result, forecasts, readings)
+
+  middle = middle_rank(forecasts, rank)
+  Knot { forecast: forecasts[middle], reading: readings[middle] }
+}
+
+// Forecasts are often rounded, so many are equal. Those all get the middle one's rank.
+pub fn middle_rank(sorted: [Amount], rank: Int) -> Int {
+  proved require sorted.is_sorted() and 0 <= rank < sorted.size
+
+  claim 0 <= result < sorted.size and sorted[result] == sorted[rank]
+
+  amount = sorted[rank]
+  start = sorted.partition_point(other => other < amount)
+  end = sorted.partition_point(other => other <= amount)
+  (start + end) / 2
+}
+
+// Interpolates between the knots. Beyond them it keeps the nearest one's offset, since following
+// the last slope would magnify its noise just when the weather is extreme.
+pub fn Curve.at(self, forecast: Amount) -> Int {
+  next = @knots.partition_point(knot => knot.forecast <= forecast)
+  if next == 0 { return shifted(@knots[0], forecast) }
+  if next == @knots.size { return shifted(@knots[next - 1], forecast) }
+  between(@knots[next - 1], @knots[next], forecast)
+}
+
+fn shifted(knot: Knot, forecast: Amount) -> Int { knot.reading + forecast - knot.forecast }
+
+fn between(low: Knot, high: Knot, forecast: Amount) -> Int {
+  proved require low.forecast <= forecast < high.forecast and low.reading <= high.reading
+
+  claim low.reading <= result <= high.reading
+
+  rise = high.reading - low.reading
+  low.reading + (forecast - low.forecast) * rise / (high.forecast - low.forecast)
+}
+
+pub proof fn curve_never_falls(curve: Curve, low: Amount, high: Amount) {
+  require low <= high
+
+  claim curve.at(low) <= curve.at(high)
+}
