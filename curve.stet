@@ -19,8 +19,15 @@ spec fn is_rising(knots: [Knot]) -> Bool {
   }
 }
 
-// Returns the curve that changes nothing.
-pub fn Curve.identity() -> Curve { Curve { knots: [Knot { forecast: 0, reading: 0 }] } }
+// Returns the curve that has only this knot.
+pub fn Curve.through(knot: Knot) -> Curve { Curve { knots: [knot] } }
+
+// Returns this curve with one more knot, below the others.
+pub fn Curve.starting_at(self, first: Knot) -> Curve {
+  proved require first.forecast < @knots[0].forecast and first.reading <= @knots[0].reading
+
+  Curve { knots: [first] + @knots }
+}
 
 // Matches the distribution of the forecasts to that of the readings.
 //

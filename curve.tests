@@ -4,7 +4,8 @@ fn fitted(forecasts: [Amount], readings: [Amount]) -> Curve {
 
 fn knot(forecast: Amount, reading: Amount) -> Knot { Knot { forecast, reading } }
 
-expect Curve.identity().at(-1234) == -1234
+expect Curve.through(knot(0, 0)).at(-1234) == -1234
+expect Curve.through(knot(10, 4)).starting_at(knot(2, 0)).at(6) == 2
 
 test "knots are in the middle of each band of ranks" {
   curve = fitted([1, 2, 3, 4, 5, 6, 7, 8, 9], [90, 80, 70, 60, 50, 40, 30, 20, 10])

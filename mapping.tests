@@ -1,0 +1,54 @@
+fn fit(quantity: Quantity, forecasts: [Amount], readings: [Amount]) -> Mapping {
+  samples = List.filled_by(forecasts.size, day => {
+    Sample { forecast: forecasts[day], reading: readings[day] }
+  })
+
+  Mapping.fit(quantity, samples)
+}
+
+test "a temperature has no dry threshold, and may be below zero" {
+  mapping = fit(:temperature, [3000, 1000, 2000], [0, -2000, -1000])
+  expect mapping.dry_threshold is none
+  expect mapping.at(500) == -2500
+}
+
+test "drizzle that never arrived sets the threshold" {
+  mapping = fit(:rain, [0, 200, 400, 800, 3000, 9000], [0, 0, 0, 0, 2000, 8000])
+  expect mapping.dry_threshold == 800
+  expect mapping.at(each(0, 1, 799, 800)) == 0
+  expect mapping.at(4900) == 4000
+  expect mapping.at(20_000) == 19_000
+}
+
+test "equal forecasts are dry if most of their days were" {
+  forecasts: List<Amount> = [100, 500, 500, 500, 4000]
+  expect fit(:rain, forecasts, [0, 0, 0, 700, 4000]).dry_threshold == 500
+  expect fit(:rain, forecasts, [0, 0, 600, 700, 4000]).dry_threshold == 100
+}
+
+test "a yard that's wetter than the forecast gets no rain from a dry forecast" {
+  mapping = fit(:rain, [0, 0, 0, 1000], [each(0, 500), 1000, 2000, 3000])
+  expect mapping.dry_threshold == 0
+  expect mapping.at(0) == 0
+  expect mapping.at(1000) == 3000
+}
+
+test "a season that never had rain still passes on a storm" {
+  mapping = fit(:rain, [0, 300, 600], [0, 0, 0])
+  expect mapping.dry_threshold == 600
+  expect mapping.at(30_000) == 29_400
+}
+
+type Drizzle = Int where 0 <= it <= 5  // With so few values, many days are equal.
+
+test "no threshold matches the number of dry days better" (days: List<(Drizzle, Drizzle)>) {
+  if days.is_empty() { return }
+
+  samples = days.map(((forecast, reading)) => Sample { forecast, reading })
+  learned = Mapping.fit(:rain, samples).dry_threshold else panic("rain has a threshold")
+  dry_days = samples.count(sample => sample.reading == 0)
+  miss = (samples.count(sample => sample.forecast <= learned) - dry_days).abs()
+  for other in 0..=5 {
+    expect miss <= (samples.count(sample => sample.forecast <= other) - dry_days).abs()
+  }
+}
