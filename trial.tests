@@ -1,0 +1,48 @@
+import ./amounts { Amount }
+
+// Returns days of one month in 2024, with forecasts that are too high by `bias`.
+fn biased(month: time.Month, count: Size, bias: Int) -> List<Day> {
+  List.filled_by(count, day => {
+    forecast = Amount(5000 + 100 * day)
+    sample = Sample { forecast, reading: forecast - bias }
+    Day { month: YearMonth { year: 2024, month }, sample }
+  })
+}
+
+// Returns a spring whose April, which is withheld, may have a bias of its own.
+fn spring(bias: Int, april_bias: Int) -> List<Day> {
+  biased(3, 31, bias) + biased(4, 30, april_bias) + biased(5, 31, bias)
+}
+
+test "a bias that holds in the withheld month is corrected" {
+  trial = Trial.run(:temperature, spring(3000, 3000))
+  expect trial.withheld_months.keys() == [YearMonth { year: 2024, month: 4 }]
+  expect (trial.learning_days, trial.withheld_days) == (62, 30)
+  expect trial.errors == Errors { raw: 90_000, corrected: 0 }
+  expect trial.winner?.at(1000) == -2000
+}
+
+test "a bias that the withheld month doesn't share is rejected" {
+  trial = Trial.run(each(Quantity.all), spring(3000, 0))
+  expect trial.errors is some(errors) and errors.raw == 0 and errors.corrected > 0
+  expect trial.winner is none
+}
+
+test "a tie loses, and the least improvement wins" {
+  expect Trial.run(:temperature, spring(0, 0)).winner is none
+  expect Trial.run(:temperature, spring(3000, 1500)).winner is none
+  expect Trial.run(:temperature, spring(3000, 1501)).winner is not none
+}
+
+test "the withheld month teaches the mapping nothing" {
+  expect Trial.run(:temperature, spring(3000, each(2000, 9000))).winner?.at(1000) == -2000
+}
+
+test "learning and testing each need 20 days" {
+  learning = each(0, 19, 20)
+  withheld = each(0, 19, 20)
+  trial = Trial.run(:temperature, biased(3, learning, 3000) + biased(4, withheld, 3000))
+  has_enough = learning == 20 and withheld == 20
+  expect (trial.errors is not none) == has_enough
+  expect (trial.winner is not none) == has_enough
+}
