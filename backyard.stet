@@ -1,1 +1,112 @@
 // Corrects regional forecasts for one backyard, from the readings of its own weather station.
+
+must not panic
+
+import arrays
+import time { Date, YearMonth }
+import ./amounts { Quantity, Value, to_amount, to_float }
+import ./mapping { Sample }
+import ./seasons { Season }
+import ./trial { Day, Trial }
+
+// A past forecast, and what the station read on that day, in the same unit.
+pub data Pair { date: Date, forecast: F64, reading: F64 }
+
+// A bad value is one that's not a number, or is outside its quantity's range. The case holds the
+// index of the first.
+pub type Problem = bad_forecast(Size) | bad_reading(Size)
+
+// What was learned about one quantity. It has a trial for each season, and never changes.
+pub type Correction { quantity: Quantity, trials: [Trial; 4] }
+  claim every kept in @trials {
+    if kept.winner is some(winner) { (winner.dry_threshold is not none) == (@quantity is :rain) }
+  }
+
+// Learns a correction for each season, and tests it on withheld months. The history may be in any
+// order, and may have gaps.
+export fn Correction.learn(quantity: Quantity, history: [Pair]) -> Correction fails Problem {
+  claim succeeds == history.all(pair => is_valid(quantity, pair))
+  claim if succeeds { result.quantity == quantity }
+  claim if succeeds {
+    every season: Season {
+      identical(result.trial(season), run_trial(quantity, history, season))
+    }
+  }
+
+  for at, pair in history {
+    if not quantity.accepts_forecast(pair.forecast) { fail :bad_forecast(at) }
+    if not quantity.accepts_reading(pair.reading) { fail :bad_reading(at) }
+  }
+
+  Correction {
+    quantity,
+    trials: arrays.map(Season.all, season => run_trial(quantity, history, season)),
+  }
+}
+
+fn is_valid(quantity: Quantity, pair: Pair) -> Bool {
+  quantity.accepts_forecast(pair.forecast) and quantity.accepts_reading(pair.reading)
+}
+
+fn run_trial(quantity: Quantity, history: [Pair], season: Season) -> Trial {
+  proved require history.all(pair => is_valid(quantity, pair))
+
+  in_season = history.filter(pair => Season.of(pair.date) == season)
+  Trial.run(quantity, in_season.map(pair => to_day(quantity, pair)))
+}
+
+fn to_day(quantity: Quantity, pair: Pair) -> Day {
+  proved require is_valid(quantity, pair)
+
+  claim if quantity is :rain { result.sample.reading >= 0 }
+
+  forecast = to_amount(quantity.raw(pair.forecast))
+  Day {
+    month: pair.date.year_month(),
+    sample: Sample { forecast, reading: to_amount(pair.reading) },
+  }
+}
+
+fn Correction.trial(self, season: Season) -> read Trial { @trials[Int(season)] }
+
+pub type Verdict = too_little_history | no_better | applied
+
+// How one season's correction did in its test.
+pub data Report {
+  verdict: Verdict,
+  learning_days: Size,
+  withheld_days: Size,
+  withheld_months: List<YearMonth>,
+
+  // The mean absolute errors on the withheld days, if there was a test.
+  raw_error: F64?,
+  corrected_error: F64?,
+
+  // Where a correction of rain is applied, a forecast at or below this becomes exactly zero.
+  dry_threshold: F64?,
+}
+
+export fn Correction.report(self, season: Season) -> Report {
+  claim (result.verdict is :applied) == (@trial(season).winner is not none)
+
+  tried = @trial(season)
+  verdict: Verdict = if tried.winner is not none {
+    :applied
+  } else if tried.errors is not none {
+    :no_better
+  } else {
+    :too_little_history
+  }
+
+  Report {
+    verdict,
+    learning_days: tried.learning_days,
+    withheld_days: tried.withheld_days,
+    withheld_months: tried.withheld_months.keys(),
+    raw_error: tried.errors.map(errors => mean(errors.raw, tried.withheld_days)),
+    corrected_error: tried.errors.map(errors => mean(errors.corrected, tried.withheld_days)),
+    dry_threshold: (tried.winner?.dry_threshold).map(threshold => to_float(threshold)),
+  }
+}
+
+fn mean(thousandths: i128, days: Size) -> F64 { F64(thousandths) / F64(days) / 1000.0 }
