@@ -33,6 +33,18 @@ pub fn to_amount(value: Value) -> Amount {
 
 pub fn to_float(thousandths: Int) -> F64 { F64(thousandths) / 1000.0 }
 
+pub proof fn to_float_keeps_order(low: Int, high: Int) {
+  require -1_000_000_000 <= low <= high <= 1_000_000_000
+
+  claim to_float(low) <= to_float(high)
+}
+
+pub proof fn at_most_amount(value: Value, limit: Amount) {
+  require value <= to_float(limit)
+
+  claim to_amount(value) <= limit
+}
+
 pub proof fn to_amount_keeps_order(low: Value, high: Value) {
   require low <= high
 

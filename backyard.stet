@@ -2,6 +2,8 @@
 
 must not panic
 
+part rules
+
 import arrays
 import time { Date, YearMonth }
 import ./amounts { Quantity, Value, to_amount, to_float }
@@ -14,7 +16,7 @@ pub data Pair { date: Date, forecast: F64, reading: F64 }
 
 // A bad value is one that's not a number, or is outside its quantity's range. The case holds the
 // index of the first.
-pub type Problem = bad_forecast(Size) | bad_reading(Size)
+pub type Problem = bad_forecast(Size) | bad_reading(Size) | sizes_differ
 
 // What was learned about one quantity. It has a trial for each season, and never changes.
 pub type Correction { quantity: Quantity, trials: [Trial; 4] }
@@ -58,7 +60,7 @@ fn run_trial(quantity: Quantity, history: [Pair], season: Season) -> Trial {
 fn to_day(quantity: Quantity, pair: Pair) -> Day {
   proved require is_valid(quantity, pair)
 
-  claim if quantity is :rain { result.sample.reading >= 0 }
+  claim if quantity is :rain { result.sample.could_be_rain() }
 
   forecast = to_amount(quantity.raw(pair.forecast))
   Day {
@@ -68,6 +70,38 @@ fn to_day(quantity: Quantity, pair: Pair) -> Day {
 }
 
 fn Correction.trial(self, season: Season) -> read Trial { @trials[Int(season)] }
+
+// Rewrites each forecast in place, for the date at the same index. If it fails, none is changed.
+export fn Correction.apply(self, dates: [Date], edit forecasts: [F64]) fails Problem {
+  spec given = old forecasts
+
+  claim succeeds == (dates.size == given.size and given.all(it => @quantity.accepts_forecast(it)))
+  claim if fails { identical(forecasts, given) }
+  claim if succeeds {
+    every at, date in dates { identical(forecasts[at], @corrected(date, given[at])) }
+  }
+
+  if dates.size != forecasts.size { fail :sizes_differ }
+  if forecasts.find_where(it => not @quantity.accepts_forecast(it)) is some(at) {
+    fail :bad_forecast(at)
+  }
+
+  for at, date in dates {
+    invariant every done in 0..at {
+      identical(forecasts[done], @corrected(dates[done], given[done]))
+    }
+
+    invariant every left in at..dates.size { identical(forecasts[left], given[left]) }
+
+    forecasts[at] = @corrected(date, forecasts[at])
+  }
+}
+
+fn Correction.corrected(self, date: Date, forecast: Value) -> F64 {
+  raw = @quantity.raw(forecast)
+  winner = @trial(Season.of(date)).winner else return raw
+  to_float(winner.at(to_amount(raw)))
+}
 
 pub type Verdict = too_little_history | no_better | applied
 

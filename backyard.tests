@@ -56,3 +56,53 @@ test "a bad pair is refused by its index" {
     2
   )
 }
+
+fn applied(correction: Correction, dates: [Date], forecasts: [F64]) -> List<F64> {
+  var values = copy forecasts
+  correction.apply(dates, edit values)
+  values
+}
+
+test "each forecast is corrected by the season of its own date" {
+  history = years(2023, 2023).map(day => {
+    Pair { date: day, forecast: 5.0, reading: if day.month is 3..=5 { 2.0 } else { 5.0 } }
+  })
+
+  dates = [date(2024, 2, 29), date(2024, 3, 1), date(2024, 5, 31), date(9999, 6, 1)]
+  expect applied(Correction.learn(:temperature, history), dates, [1.23456, 1.5, -7.0, 1.23456])
+    == [1.23456, -1.5, -10.0, 1.23456]
+}
+
+test "it warns of frosts that the forecast missed, in a year that it never saw" {
+  correction = Correction.learn(:temperature, frost_hollow(1, years(2020, 2022)))
+  frosts = frost_hollow(2, years(2023, 2023)).filter(pair => pair.reading <= 0.0)
+  forecasts = frosts.map(pair => pair.forecast)
+  lows = applied(correction, frosts.map(pair => pair.date), forecasts)
+  expect forecasts.count(low => low <= 0.0) < frosts.size / 2
+  expect lows.count(low => low <= 0.0) > frosts.size * 9 / 10
+}
+
+test "it removes drizzle and keeps real rain, in a year that it never saw" {
+  correction = Correction.learn(:rain, false_drizzle(1, years(2020, 2022)))
+  year = false_drizzle(2, years(2023, 2023))
+  rain = applied(correction, year.map(pair => pair.date), year.map(pair => pair.forecast))
+  for at, pair in year { expect (rain[at].bits() == 0) == (pair.reading == 0.0) }
+}
+
+test "rain below zero becomes zero, with or without a correction" {
+  correction =
+    Correction.learn(:rain, false_drizzle(1, years(2020, 2022)).first_items(each(0, 999)))
+  expect applied(correction, [date(2024, 1, 1)], [each(-1.0, -0.002, -0.0)])[0].bits() == 0
+}
+
+test "a refused call changes no forecast" {
+  correction = Correction.learn(:temperature, frost_hollow(1, years(2020, 2020)))
+  day = date(2024, 1, 1)
+  var forecasts = [1.0, 2.0, each(F64.nan(), -999.0)]
+  expect correction.apply([day, day, day], edit forecasts) fails :bad_forecast(2)
+  expect correction.apply([day], edit forecasts[..2]) fails :sizes_differ
+  expect correction.apply([day, day, day], edit forecasts[..2]) fails :sizes_differ
+  expect forecasts[..2] == [1.0, 2.0]
+}
+
+expect applied(Correction.learn(:rain, []), [], []).is_empty()

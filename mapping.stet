@@ -8,16 +8,18 @@ import ./curve { Curve, Knot, middle_rank }
 // One day's raw forecast, and what the station read.
 pub data Sample { forecast: Amount, reading: Amount }
 
+pub spec fn Sample.could_be_rain(self) -> Bool { @forecast >= 0 and @reading >= 0 }
+
 // Only rain has a dry threshold. A forecast that's at or below it means a dry day.
 pub type Mapping { pub readonly dry_threshold: Amount?, curve: Curve }
   claim if @dry_threshold is some(threshold) {
-    @curve.knots[0] == Knot { forecast: threshold, reading: 0 }
+    threshold >= 0 and @curve.knots[0] == Knot { forecast: threshold, reading: 0 }
   }
 
 pub fn Mapping.fit(quantity: Quantity, samples: [Sample]) -> Mapping {
   proved require samples.size > 0
   proved require if quantity is :rain {
-    every sample in samples { sample.reading >= 0 }
+    every sample in samples { sample.could_be_rain() }
   }
 
   claim (result.dry_threshold is not none) == (quantity is :rain)
@@ -34,7 +36,7 @@ pub fn Mapping.fit(quantity: Quantity, samples: [Sample]) -> Mapping {
 // the dry ones are often the majority and would use up most of them.
 fn fit_rain(forecasts: [Amount], readings: [Amount]) -> Mapping {
   proved require forecasts.size == readings.size and forecasts.is_sorted() and readings.is_sorted()
-  proved require every reading in readings { reading >= 0 }
+  proved require forecasts.all(forecast => forecast >= 0) and readings.all(reading => reading >= 0)
 
   threshold = highest_dry_forecast(forecasts, readings.count(reading => reading == 0))
   dry = Knot { forecast: threshold, reading: 0 }

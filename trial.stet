@@ -29,7 +29,7 @@ pub type Trial {
 
 pub fn Trial.run(quantity: Quantity, days: [Day]) -> Trial {
   proved require if quantity is :rain {
-    every day in days { day.sample.reading >= 0 }
+    every day in days { day.sample.could_be_rain() }
   }
 
   spec tested = days.filter(day => result.withheld_months.has(day.month)).map(day => day.sample)
