@@ -1,0 +1,135 @@
+// Compares the library with a slow, plain version in floats that shares none of its logic, on
+// histories that are short, gappy, unsorted and full of ties.
+import random
+import ./amounts { Quantity }
+import ./backyard { Correction, Pair }
+import ./seasons { Season }
+import ./weather { date, years }
+
+type Point { x: F64, y: F64 }
+
+fn plain_points(forecasts: [F64], readings: [F64]) -> List<Point> {
+  var points = List<Point>()
+  if forecasts.is_empty() { return points }
+
+  count = forecasts.size.isqrt()
+  step = forecasts.size / count
+  for band in 0..count {
+    x = forecasts[(forecasts.size + (2 * band + 1 - count) * step) / 2]
+    rank = forecasts.count(it => it < x) + forecasts.count(it => it == x) / 2
+    points.push_unique(Point { x, y: readings[rank] })
+  }
+
+  points
+}
+
+// For rain, the first point is the dry threshold.
+fn plain_fit(quantity: Quantity, pairs: [Pair]) -> List<Point> {
+  forecasts = pairs.map(pair => pair.forecast).sorted()
+  readings = pairs.map(pair => pair.reading).sorted()
+  if quantity is :temperature { return plain_points(forecasts, readings) }
+
+  var threshold = 0.0
+  for x in forecasts {
+    if readings[forecasts.count(it => it < x) + forecasts.count(it => it == x) / 2] == 0.0 {
+      threshold = x
+    }
+  }
+
+  dry = forecasts.count(it => it <= threshold)
+  [Point { x: threshold, y: 0.0 }] + plain_points(forecasts[dry..], readings[dry..])
+}
+
+fn plain_correct(quantity: Quantity, points: [Point], x: F64) -> F64 {
+  if x <= points[0].x {
+    return if quantity is :rain { 0.0 } else { x - points[0].x + points[0].y }
+  }
+
+  for i in 1..points.size {
+    (a, b) = (points[i - 1], points[i])
+    if x <= b.x { return a.y + (b.y - a.y) * (x - a.x) / (b.x - a.x) }
+  }
+
+  x - points[points.size - 1].x + points[points.size - 1].y
+}
+
+fn month_number(pair: Pair) -> Int { pair.date.year * 12 + pair.date.month }
+
+// Returns the pairs to learn from, and the pairs to withhold.
+fn plain_split(history: [Pair], season: Season) -> (List<Pair>, List<Pair>) {
+  pairs = history.filter(pair => pair.date.month % 12 / 3 == Int(season))
+  var months = pairs.map(month_number).sorted(), learning = List<Pair>(), withheld = List<Pair>()
+  months.dedup()
+  for pair in pairs {
+    earlier_months = months.count(month => month < month_number(pair))
+    if earlier_months % 4 == 1 { withheld.push(pair) } else { learning.push(pair) }
+  }
+
+  (learning, withheld)
+}
+
+fn odd_history(quantity: Quantity, seed: Int) -> List<Pair> {
+  var rng = random.new(seed), history = List<Pair>()
+  levels = rng.between(1, 40)
+  noise = rng.between(1, 8)
+  bias = rng.between(-4, 4)
+  for day in rng.sample(years(2022, 2023), rng.below(730)) {
+    forecast = F64(rng.below(levels)) / 2.0
+    reading = forecast + F64(bias + rng.below(noise) - noise / 2) / 4.0
+    lowest = if quantity is :rain { 0.0 } else { -99.0 }
+    history.push(Pair { date: day, forecast, reading: max(reading, lowest) })
+  }
+
+  history
+}
+
+// The library rounds each interpolated result down to a thousandth.
+const tolerance = 0.001
+
+fn is_close(actual: F64?, expected: F64) -> Bool {
+  actual is some(value) and (value - expected).abs() <= tolerance
+}
+
+test "the library agrees with the plain version" {
+  quantity = each(Quantity.all)
+  history = odd_history(quantity, each(0..150))
+  correction = Correction.learn(quantity, history)
+  for season in Season.all {
+    (learning, withheld) = plain_split(history, season)
+    report = correction.report(season)
+    expect (report.learning_days, report.withheld_days) == (learning.size, withheld.size)
+    expect (report.verdict is :too_little_history) == (learning.size < 20 or withheld.size < 20)
+
+    probes = List.filled_by(100, at => F64(at) / 4.0)
+    var results = copy probes
+    correction.apply(List.filled(100, date(2030, Int(season) * 3 + 1, 15)), edit results)
+    if report.verdict is not :applied { expect results == probes }
+    if report.verdict is :too_little_history { continue }
+
+    points = plain_fit(quantity, learning)
+    days = F64(withheld.size)
+    raw = withheld.sum(it => (it.forecast - it.reading).abs()) / days
+    corrected =
+      withheld.sum(it => (plain_correct(quantity, points, it.forecast) - it.reading).abs()) / days
+    expect is_close(report.raw_error, raw) and is_close(report.corrected_error, corrected)
+    if (corrected - raw).abs() > tolerance {
+      expect (report.verdict is :applied) == (corrected < raw)
+    }
+
+    if report.verdict is :applied {
+      expect report.dry_threshold == if quantity is :rain { points[0].x } else { none }
+      for at, x in probes {
+        expect is_close(results[at], plain_correct(quantity, points, x))
+      }
+    }
+  }
+}
+
+test "those histories reach every verdict" {
+  quantity = each(Quantity.all)
+  verdicts = List.filled_by(150, seed => {
+    Correction.learn(quantity, odd_history(quantity, seed)).report(:mar_to_may).verdict
+  })
+
+  for verdict in backyard.Verdict.all { expect verdicts.count(it => it == verdict) >= 10 }
+}
