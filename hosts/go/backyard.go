@@ -1,0 +1,166 @@
+// Package backyard corrects regional forecasts for one backyard, from the readings of its own
+// weather station.
+//
+// It only converts values. Every decision is made by the Stet library, which has to be built into
+// lib/ first.
+package backyard
+
+// #cgo LDFLAGS: ${SRCDIR}/lib/libbackyard.a -lm
+// #include "lib/backyard.h"
+import "C"
+
+import (
+	_ "embed"
+	"errors"
+	"fmt"
+	"runtime"
+	"time"
+	"unsafe"
+)
+
+// Go's build cache ignores an archive in LDFLAGS. Embedding it makes Go notice a new build.
+//
+//go:embed lib/libbackyard.a
+var _ string
+
+// Quantity is what a Correction is about.
+type Quantity uint8
+
+const (
+	Temperature Quantity = C.backyard_Quantity_temperature // In °C or °F.
+	Rain        Quantity = C.backyard_Quantity_rain        // A day's total, in mm or inches.
+)
+
+// Pair is a past forecast and what the station read on that day, in the same unit.
+type Pair struct {
+	Date     time.Time // Only its calendar date counts, in its own location.
+	Forecast float64
+	Reading  float64
+}
+
+// ValueError reports a date that's unset or outside the years 0 to 9999, or a value that's NaN or
+// outside its quantity's range.
+type ValueError struct {
+	Field string // "date", "forecast" or "reading"
+	Index int
+}
+
+func (e *ValueError) Error() string {
+	return fmt.Sprintf("backyard: the %s at index %d is missing or out of range", e.Field, e.Index)
+}
+
+var (
+	ErrSizesDiffer = errors.New("backyard: each forecast needs exactly one date")
+	ErrNotLearned  = errors.New("backyard: the Correction didn't come from Learn")
+)
+
+// Correction is what was learned about one quantity. It never changes, so any number of goroutines
+// may use it at once. The garbage collector frees it.
+type Correction struct {
+	handle *C.backyard_Correction
+}
+
+// Learn learns a correction for each season, and tests it on withheld months. The history may be
+// in any order. Leave out the days on which the station wasn't working.
+func Learn(quantity Quantity, history []Pair) (*Correction, error) {
+	pairs := make([]C.backyard_Pair, len(history))
+	for i, pair := range history {
+		date, ok := toDate(pair.Date)
+		if !ok {
+			return nil, &ValueError{Field: "date", Index: i}
+		}
+		pairs[i] = C.backyard_Pair{
+			date:     date,
+			forecast: C.double(pair.Forecast),
+			reading:  C.double(pair.Reading),
+		}
+	}
+
+	slice := C.backyard_PairSlice{data: unsafe.SliceData(pairs), size: C.size_t(len(pairs))}
+	var result C.backyard_CorrectionOrProblem
+	err := call(func() C.backyard_TryStatus {
+		return C.backyard_try_Correction_learn(nil, C.backyard_Quantity(quantity), slice, &result)
+	})
+	if err != nil {
+		return nil, err
+	}
+	if result.kind != C.backyard_CorrectionOrProblem_ok {
+		return nil, toError((*C.backyard_Problem)(unsafe.Pointer(&result.anon0)))
+	}
+
+	// A handle may be moved, so the cleanup can free it through a copy. The cleanup is tied to the
+	// handle and not to the Correction, which a caller could copy.
+	handle := *(*C.backyard_Correction)(unsafe.Pointer(&result.anon0))
+	runtime.AddCleanup(&handle, func(last C.backyard_Correction) {
+		C.backyard_drop_Correction(&last)
+	}, handle)
+	return &Correction{handle: &handle}, nil
+}
+
+// Apply rewrites each raw forecast in place, for the date at the same index. If it returns an
+// error, no forecast has changed.
+func (c *Correction) Apply(dates []time.Time, forecasts []float64) error {
+	if c == nil || c.handle == nil {
+		return ErrNotLearned
+	}
+	defer runtime.KeepAlive(c.handle)
+
+	days := make([]C.backyard_Date, len(dates))
+	for i, date := range dates {
+		var ok bool
+		if days[i], ok = toDate(date); !ok {
+			return &ValueError{Field: "date", Index: i}
+		}
+	}
+
+	slice := C.backyard_DateSlice{data: unsafe.SliceData(days), size: C.size_t(len(days))}
+	values := C.backyard_MutableF64Slice{
+		data: (*C.double)(unsafe.SliceData(forecasts)),
+		size: C.size_t(len(forecasts)),
+	}
+	var result C.backyard_NothingOrProblem
+	err := call(func() C.backyard_TryStatus {
+		return C.backyard_try_Correction_apply(nil, c.handle, slice, values, &result)
+	})
+	if err != nil {
+		return err
+	}
+	if result.kind != C.backyard_NothingOrProblem_ok {
+		return toError((*C.backyard_Problem)(unsafe.Pointer(&result.anon0)))
+	}
+	return nil
+}
+
+// call runs one call of the library, and returns an error if the library stopped it, as it does
+// for a Quantity that doesn't exist.
+func call(export func() C.backyard_TryStatus) error {
+	// The reason for a stop is kept by the thread.
+	runtime.LockOSThread()
+	defer runtime.UnlockOSThread()
+
+	if export() != C.backyard_RETURNED {
+		return errors.New("backyard: " + C.GoString(C.backyard_stopped()))
+	}
+	return nil
+}
+
+func toDate(t time.Time) (date C.backyard_Date, ok bool) {
+	year, month, day := t.Date()
+	date = C.backyard_Date{year: C.int64_t(year), month: C.int64_t(month), day: C.int64_t(day)}
+
+	// An unset time would otherwise pass for a day in January.
+	return date, !t.IsZero() && 0 <= year && year <= 9999
+}
+
+func toError(problem *C.backyard_Problem) error {
+	index := (*C.int64_t)(unsafe.Pointer(&problem.anon0))
+	switch problem.kind {
+	case C.backyard_Problem_bad_forecast:
+		return &ValueError{Field: "forecast", Index: int(*index)}
+	case C.backyard_Problem_bad_reading:
+		return &ValueError{Field: "reading", Index: int(*index)}
+	case C.backyard_Problem_sizes_differ:
+		return ErrSizesDiffer
+	}
+	panic("backyard: the library has a Problem that this package doesn't know")
+}

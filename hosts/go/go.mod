@@ -1,0 +1,3 @@
+module backyard
+
+go 1.24
