@@ -16,3 +16,16 @@
 4. Rain is never negative.
 5. A day that's forecast below the dry threshold becomes exactly zero.
 6. A call that's refused leaves all of my forecasts as they were.
+
+## Other rules
+- The seasons are December to February, March to May, June to August and September to November.
+  They aren't blended, so a correction can jump on the first day of one.
+- Of a season's months that have any history, the 2nd, 6th, 10th and so on are withheld.
+- Every pair counts as a day, even if its date is repeated.
+- A day is dry only if its reading is zero. A rain forecast of zero always stays zero.
+- Past the ends of a season's curve, a forecast is shifted by as much as at the nearer end.
+- Corrections work in thousandths of a unit. Values are rounded to the nearest, and an interpolated
+  result is rounded down.
+- A temperature has to be from -200 to 200, and rain at most 2,000. A rain reading can't be negative.
+  One value outside its range, or one NaN, refuses the whole call, and the error gives its index.
+- A date has to be in the years 0 to 9999, and can't be Go's zero time.

@@ -1,2 +1,101 @@
 # Forecasts for One Backyard
-A library for Go programs that corrects regional forecasts from a home station's readings.
+A library for Go programs that corrects regional forecasts from a home station's readings. Give it
+past forecasts paired with your readings. For each season it matches the two distributions, learns
+below which forecast a day stays dry, and tests the result on months that it withheld. It then
+rewrites new forecasts in place, in the seasons where it beat the raw forecast. Sensors, downloads
+and storage stay with your program.
+
+## Build and run
+You need Go 1.24 or later, and a C compiler for cgo.
+
+```sh
+stet release backyard.stet --lib c -o hosts/go/lib
+cd hosts/go
+go run ./demo
+```
+
+The demo learns from three years of made-up weather, and ends with this:
+
+```
+The week ahead       low, °C       rain, mm
+  Mon Apr 06      8.4 ->  6.5    6.5 ->  5.0
+  Tue Apr 07      6.1 ->  3.8    0.4 ->  0.0
+  Wed Apr 08      2.9 -> -1.2    0.0 ->  0.0   frost
+  Thu Apr 09      1.8 -> -2.6    0.2 ->  0.0   frost
+  Fri Apr 10      4.6 ->  1.5    0.7 ->  0.0
+  Sat Apr 11      7.7 ->  5.4    3.1 ->  2.4
+  Sun Apr 12     11.2 ->  9.9   14.0 -> 10.8
+```
+
+## Use it from your daemon
+In your own module, with the path to this project:
+
+```sh
+go mod edit -require backyard@v0.0.0 -replace backyard=../backyard/hosts/go
+```
+
+```go
+package main
+
+import (
+	"fmt"
+	"log"
+	"time"
+
+	"backyard"
+)
+
+func main() {
+	// A year in which the garden was always 3 degrees colder than the forecast.
+	var history []backyard.Pair
+	for i := range 365 {
+		date, forecast := time.Date(2026, 1, 1+i, 0, 0, 0, 0, time.Local), float64(i%10)
+		history = append(history, backyard.Pair{Date: date, Forecast: forecast, Reading: forecast - 3})
+	}
+
+	lows, err := backyard.Learn(backyard.Temperature, history)
+	if err != nil {
+		log.Fatal(err)
+	}
+
+	forecasts := []float64{2, 6.5}
+	dates := []time.Time{time.Now(), time.Now().AddDate(0, 0, 1)}
+	if err := lows.Apply(dates, forecasts); err != nil {
+		log.Fatal(err)
+	}
+	fmt.Println(forecasts) // [-1 3.5]
+}
+```
+
+- Learn one correction for each series, such as lows, highs and `backyard.Rain`. Use °C or °F, and
+  millimeters or inches, but the same unit for forecasts and readings.
+- `Reports` gives each season's verdict, withheld months, errors and dry threshold. A season needs
+  about two months of history before it can be corrected.
+- Keep the **raw** forecasts for your history, and apply a correction to them only once.
+- Leave out days on which the station wasn't working. A blocked gauge looks like dry weather.
+- There's nothing to save or close. Ten years of days take under a millisecond to learn, so learn
+  again at startup and whenever the history grows. Goroutines may share a correction.
+
+## What's proved
+These hold for every input to the Stet library:
+- A season is corrected exactly when it has 20 days to learn from, 20 withheld days, and a smaller
+  absolute error on those than the raw forecast, measured in thousandths of a unit. In other seasons
+  forecasts are left as they were, except that negative rain becomes zero.
+- The correction that's applied is the one that was tested, and it was fitted without the withheld
+  months.
+- For the same date, a higher forecast never gives a lower result.
+- Rain is never negative. Where rain is corrected, a forecast at or below the reported dry threshold
+  becomes exactly zero.
+- The library refuses a call only for a value that's out of range or for arrays of different sizes,
+  and then changes no forecast. It never panics, though it can run out of memory.
+
+## What's only tested
+- That the curve matches the two distributions, and the threshold the number of dry days. Both are
+  compared with a plain version, and tried on made-up frost hollows and drizzle, but not yet on a
+  real station's records.
+- Which season a date is in, which months are withheld, the accepted ranges, and the days, months
+  and errors in a report.
+- The Go package, which checks dates and converts values. Its tests include concurrent calls and a
+  million days of history.
+
+NOTES.md has the finer rules.
