@@ -53,12 +53,23 @@ fn is_valid(quantity: Quantity, pair: Pair) -> Bool {
 fn run_trial(quantity: Quantity, history: [Pair], season: Season) -> Trial {
   proved require history.all(pair => is_valid(quantity, pair))
 
+  // The trial is of this season's pairs, and all of them.
+  spec own = history.filter(pair => Season.of(pair.date) == season)
+
+  claim identical(result, Trial.run(quantity, own.map(pair => to_day(quantity, pair))))
+
   in_season = history.filter(pair => Season.of(pair.date) == season)
   Trial.run(quantity, in_season.map(pair => to_day(quantity, pair)))
 }
 
 fn to_day(quantity: Quantity, pair: Pair) -> Day {
   proved require is_valid(quantity, pair)
+
+  claim result.month.year == pair.date.year and result.month.month == pair.date.month
+  claim result.sample.reading == to_amount(pair.reading)
+  claim if quantity is :temperature or pair.forecast > 0.0 {
+    result.sample.forecast == to_amount(pair.forecast)
+  }
 
   claim if quantity is :rain { result.sample.could_be_rain() }
 

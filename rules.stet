@@ -8,6 +8,14 @@ pub proof fn only_a_winner_changes_a_forecast(correction: Correction, date: Date
   claim identical(correction.corrected(date, forecast), forecast)
 }
 
+pub proof fn the_winner_is_what_is_applied(correction: Correction, date: Date, forecast: Value) {
+  require correction.quantity is :temperature or forecast > 0.0
+
+  claim if correction.trial(Season.of(date)).winner is some(winner) {
+    correction.corrected(date, forecast) == to_float(winner.at(to_amount(forecast)))
+  }
+}
+
 pub proof fn a_higher_forecast_is_never_lower(
   correction: Correction,
   date: Date,
