@@ -97,15 +97,7 @@ export fn Correction.apply(self, dates: [Date], edit forecasts: [F64]) fails Pro
     fail :bad_forecast(at)
   }
 
-  for at, date in dates {
-    invariant every done in 0..at {
-      identical(forecasts[done], @corrected(dates[done], given[done]))
-    }
-
-    invariant every left in at..dates.size { identical(forecasts[left], given[left]) }
-
-    forecasts[at] = @corrected(date, forecasts[at])
-  }
+  for at, date in dates { forecasts[at] = @corrected(date, forecasts[at]) }
 }
 
 fn Correction.corrected(self, date: Date, forecast: Value) -> F64 {

@@ -77,5 +77,6 @@ pub proof fn mapping_never_falls(mapping: Mapping, low: Amount, high: Amount) {
 
   claim mapping.at(low) <= mapping.at(high)
 
+  // The curve never falls, and for rain it starts from zero at the threshold.
   curve.curve_never_falls(mapping.curve, low, high)
 }

@@ -30,6 +30,7 @@ pub proof fn a_higher_forecast_is_never_lower(
   spec raw_high = correction.quantity.raw(high)
   amounts.to_amount_keeps_order(raw_low, raw_high)
   if correction.trial(Season.of(date)).winner is some(winner) {
+    // Rounding, the mapping and the return to a float each keep the order.
     mapping.mapping_never_falls(winner, to_amount(raw_low), to_amount(raw_high))
     amounts.to_float_keeps_order(winner.at(to_amount(raw_low)), winner.at(to_amount(raw_high)))
   }
@@ -54,8 +55,6 @@ pub proof fn a_dry_day_is_exactly_zero(correction: Correction, date: Date, forec
   if correction.trial(Season.of(date)).winner is some(winner)
       and winner.dry_threshold is some(limit)
       and forecast <= to_float(limit) {
-    prove to_float(limit) >= 0.0
     amounts.at_most_amount(raw, limit)
-    prove winner.at(to_amount(raw)) == 0
   }
 }
