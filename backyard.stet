@@ -4,7 +4,6 @@ must not panic
 
 part rules
 
-import arrays
 import time { Date, YearMonth }
 import ./amounts { Quantity, Value, to_amount, to_float }
 import ./mapping { Sample }
@@ -42,7 +41,12 @@ export fn Correction.learn(quantity: Quantity, history: [Pair]) -> Correction fa
 
   Correction {
     quantity,
-    trials: arrays.map(Season.all, season => run_trial(quantity, history, season)),
+    trials: [
+      run_trial(quantity, history, :dec_to_feb),
+      run_trial(quantity, history, :mar_to_may),
+      run_trial(quantity, history, :jun_to_aug),
+      run_trial(quantity, history, :sep_to_nov),
+    ],
   }
 }
 
@@ -59,6 +63,9 @@ fn run_trial(quantity: Quantity, history: [Pair], season: Season) -> Trial {
   claim identical(result, Trial.run(quantity, own.map(pair => to_day(quantity, pair))))
 
   in_season = history.filter(pair => Season.of(pair.date) == season)
+
+  // Each pair that's kept was in the history, so it can be converted.
+  prove every pair in in_season { is_valid(quantity, pair) }
   Trial.run(quantity, in_season.map(pair => to_day(quantity, pair)))
 }
 
@@ -123,6 +130,7 @@ pub data Report {
   dry_threshold: F64?,
 }
 
+// Says whether a season's forecasts are corrected, and why.
 export fn Correction.report(self, season: Season) -> Report {
   claim (result.verdict is :applied) == (@trial(season).winner is not none)
 
