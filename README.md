@@ -93,8 +93,8 @@ These hold for every input to the Stet library:
 - That the curve matches the two distributions, and the threshold the number of dry days. Both are
   compared with a plain version, and tried on made-up frost hollows and drizzle, but not yet on a
   real station's records.
-- Which season a date is in, which months are withheld, the accepted ranges, and the days, months
-  and errors in a report.
+- Which season a date is in, which months are withheld, the accepted ranges, turning thousandths
+  back into floats, and the days, months and errors in a report.
 - The Go package, which checks dates and converts values. Its tests include concurrent calls and a
   million days of history.
 
