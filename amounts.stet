@@ -16,9 +16,20 @@ pub type Value = F64 where -2000.0 <= it <= 2000.0
 // A Value in thousandths of that unit.
 pub type Amount = Int where -2_000_000 <= it <= 2_000_000
 
-pub fn Quantity.accepts_forecast(self, value: F64) -> Bool { @lowest_forecast <= value <= @highest }
+// These claims give the limits as NOTES.md does, so that a slip in the table is noticed.
+pub fn Quantity.accepts_forecast(self, value: F64) -> Bool {
+  claim if self is :temperature { result == (-200.0 <= value <= 200.0) }
+  claim if self is :rain { result == (-1.0 <= value <= 2000.0) }
 
-pub fn Quantity.accepts_reading(self, value: F64) -> Bool { @lowest_reading <= value <= @highest }
+  @lowest_forecast <= value <= @highest
+}
+
+pub fn Quantity.accepts_reading(self, value: F64) -> Bool {
+  claim if self is :temperature { result == (-200.0 <= value <= 200.0) }
+  claim if self is :rain { result == (0.0 <= value <= 2000.0) }
+
+  @lowest_reading <= value <= @highest
+}
 
 // Returns a forecast as it stands when there's no correction. Only rain below zero is changed.
 pub fn Quantity.raw(self, forecast: Value) -> Value {

@@ -14,6 +14,36 @@ test "codes for a missing value are refused" {
   expect not quantity.accepts_reading(code)
 }
 
+test "-99 isn't taken for a dry day" {
+  code = each(-9.0, -99.0, -99.9)
+  expect not Quantity.rain.accepts_forecast(code)
+  expect not Quantity.rain.accepts_reading(code)
+}
+
+test "a forecast is accepted at each limit, and refused just past it" {
+  (quantity, limit, outward) = each(
+    (Quantity.temperature, -200.0, -9999.0),
+    (Quantity.temperature, 200.0, 9999.0),
+    (Quantity.rain, -1.0, -9999.0),
+    (Quantity.rain, 2000.0, 9999.0),
+  )
+
+  expect quantity.accepts_forecast(limit)
+  expect not quantity.accepts_forecast(limit.nextafter(outward))
+}
+
+test "a reading is accepted at each limit, and refused just past it" {
+  (quantity, limit, outward) = each(
+    (Quantity.temperature, -200.0, -9999.0),
+    (Quantity.temperature, 200.0, 9999.0),
+    (Quantity.rain, 0.0, -9999.0),
+    (Quantity.rain, 2000.0, 9999.0),
+  )
+
+  expect quantity.accepts_reading(limit)
+  expect not quantity.accepts_reading(limit.nextafter(outward))
+}
+
 test "the world's records are accepted" {
   expect Quantity.temperature.accepts_reading(each(-128.6, 134.1))
   expect Quantity.rain.accepts_reading(each(0.0, 1825.0))

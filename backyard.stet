@@ -27,6 +27,15 @@ pub type Correction { quantity: Quantity, trials: [Trial; 4] }
 // order, and may have gaps.
 export fn Correction.learn(quantity: Quantity, history: [Pair]) -> Correction fails Problem {
   claim succeeds == history.all(pair => is_valid(quantity, pair))
+  claim if fails :bad_forecast(at) {
+    is_first_invalid(quantity, history, at) and not quantity.accepts_forecast(history[at].forecast)
+  }
+
+  claim if fails :bad_reading(at) {
+    is_first_invalid(quantity, history, at) and quantity.accepts_forecast(history[at].forecast)
+  }
+
+  claim never fails :sizes_differ
   claim if succeeds { result.quantity == quantity }
   claim if succeeds {
     every season: Season {
@@ -52,6 +61,10 @@ export fn Correction.learn(quantity: Quantity, history: [Pair]) -> Correction fa
 
 fn is_valid(quantity: Quantity, pair: Pair) -> Bool {
   quantity.accepts_forecast(pair.forecast) and quantity.accepts_reading(pair.reading)
+}
+
+spec fn is_first_invalid(quantity: Quantity, history: [Pair], at: Int) -> Bool {
+  history.find_where(pair => not is_valid(quantity, pair)) is some(first) and first == at
 }
 
 fn run_trial(quantity: Quantity, history: [Pair], season: Season) -> Trial {
@@ -94,6 +107,12 @@ export fn Correction.apply(self, dates: [Date], edit forecasts: [F64]) fails Pro
   spec given = old forecasts
 
   claim succeeds == (dates.size == given.size and given.all(it => @quantity.accepts_forecast(it)))
+  claim (fails :sizes_differ) == (dates.size != given.size)
+  claim if fails :bad_forecast(at) {
+    given.find_where(it => not @quantity.accepts_forecast(it)) is some(first) and first == at
+  }
+
+  claim never fails :bad_reading(_)
   claim if fails { identical(forecasts, given) }
   claim if succeeds {
     every at, date in dates { identical(forecasts[at], @corrected(date, given[at])) }

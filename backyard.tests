@@ -57,6 +57,14 @@ test "a bad pair is refused by its index" {
   )
 }
 
+test "of several bad pairs, the first is named" {
+  good = Pair { date: date(2024, 1, 1), forecast: 1.0, reading: 1.0 }
+  no_forecast = Pair { ..good, forecast: -99.0 }
+  no_reading = Pair { ..good, reading: -99.0 }
+  expect Correction.learn(:rain, [good, no_forecast, no_reading]) fails :bad_forecast(1)
+  expect Correction.learn(:rain, [good, no_reading, no_forecast]) fails :bad_reading(1)
+}
+
 fn applied(correction: Correction, dates: [Date], forecasts: [F64]) -> List<F64> {
   var values = copy forecasts
   correction.apply(dates, edit values)
