@@ -42,7 +42,11 @@ pub fn to_amount(value: Value) -> Amount {
   (value * 1000.0).round().to_int() else panic("a Value is finite and small")
 }
 
-pub fn to_float(thousandths: Int) -> F64 { F64(thousandths) / 1000.0 }
+pub fn to_float(thousandths: Int) -> F64 {
+  claim if thousandths == 0 { identical(result, 0.0) }
+
+  F64(thousandths) / 1000.0
+}
 
 pub proof fn to_float_keeps_order(low: Int, high: Int) {
   require -1_000_000_000 <= low <= high <= 1_000_000_000

@@ -87,10 +87,8 @@ fn to_day(quantity: Quantity, pair: Pair) -> Day {
 
   claim result.month.year == pair.date.year and result.month.month == pair.date.month
   claim result.sample.reading == to_amount(pair.reading)
-  claim if quantity is :temperature or pair.forecast > 0.0 {
-    result.sample.forecast == to_amount(pair.forecast)
-  }
-
+  claim result.sample.forecast
+    == if quantity is :rain and pair.forecast < 0.0 { 0 } else { to_amount(pair.forecast) }
   claim if quantity is :rain { result.sample.could_be_rain() }
 
   forecast = to_amount(quantity.raw(pair.forecast))

@@ -103,6 +103,17 @@ test "rain below zero becomes zero, with or without a correction" {
   expect applied(correction, [date(2024, 1, 1)], [each(-1.0, -0.002, -0.0)])[0].bits() == 0
 }
 
+test "a past rain forecast below zero counts as zero" {
+  below_zero = each(-1.0, -0.8, -0.002)
+  history = false_drizzle(1, years(2020, 2022))
+  noisy = history.map(pair => {
+    Pair { ..pair, forecast: if pair.forecast == 0.0 { below_zero } else { pair.forecast } }
+  })
+
+  expect noisy != history
+  expect Correction.learn(:rain, noisy) == Correction.learn(:rain, history)
+}
+
 test "a refused call changes no forecast" {
   correction = Correction.learn(:temperature, frost_hollow(1, years(2020, 2020)))
   day = date(2024, 1, 1)

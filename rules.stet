@@ -12,7 +12,7 @@ pub proof fn the_winner_is_what_is_applied(correction: Correction, date: Date, f
   require correction.quantity is :temperature or forecast > 0.0
 
   claim if correction.trial(Season.of(date)).winner is some(winner) {
-    correction.corrected(date, forecast) == to_float(winner.at(to_amount(forecast)))
+    identical(correction.corrected(date, forecast), to_float(winner.at(to_amount(forecast))))
   }
 }
 
@@ -42,13 +42,21 @@ pub proof fn rain_is_never_negative(correction: Correction, date: Date, forecast
   claim correction.corrected(date, forecast) >= 0.0
 }
 
+// This holds in every season, whether or not it's corrected.
+pub proof fn rain_is_never_invented(correction: Correction, date: Date, forecast: Value) {
+  require correction.quantity is :rain and forecast <= 0.0
+
+  claim identical(correction.corrected(date, forecast), 0.0)
+}
+
+// It's `identical` because -0.0 equals zero too, and Go would print its sign.
 pub proof fn a_dry_day_is_exactly_zero(correction: Correction, date: Date, forecast: Value) {
   spec report = correction.report(Season.of(date))
 
   claim (report.dry_threshold is not none)
     == (correction.quantity is :rain and report.verdict is :applied)
   claim if report.dry_threshold is some(threshold) and forecast <= threshold {
-    correction.corrected(date, forecast) == 0.0
+    identical(correction.corrected(date, forecast), 0.0)
   }
 
   spec raw = correction.quantity.raw(forecast)
