@@ -3,6 +3,7 @@ package backyard_test
 import (
 	"errors"
 	"math"
+	"reflect"
 	"runtime"
 	"slices"
 	"sync"
@@ -77,6 +78,42 @@ func TestADateIsReadInItsOwnLocation(t *testing.T) {
 	lows := learn(t, backyard.Temperature, history(730, coldSpring))
 	march := time.Date(2027, 3, 1, 6, 0, 0, 0, time.FixedZone("east", 13*60*60))
 	expectApplied(t, lows, []time.Time{march, march.UTC()}, []float64{2, 2}, []float64{-1, 2})
+}
+
+func TestAHistorysDatesAreReadInTheirOwnLocation(t *testing.T) {
+	pairs := history(730, coldSpring)
+	want, err := learn(t, backyard.Temperature, pairs).Reports()
+	if err != nil {
+		t.Fatal(err)
+	}
+
+	// In UTC, the first of these is the day before and the second is the day after. No one zone gives
+	// both their own dates, so this also catches a conversion to the machine's zone.
+	for _, place := range []struct{ offset, hour int }{{13, 0}, {-12, 23}} {
+		zone := time.FixedZone("", place.offset*60*60)
+		local := slices.Clone(pairs)
+		for i, pair := range pairs {
+			year, month, day := pair.Date.Date()
+			local[i].Date = time.Date(year, month, day, place.hour, 30, 0, 0, zone)
+		}
+		got, err := learn(t, backyard.Temperature, local).Reports()
+		if err != nil || !reflect.DeepEqual(got, want) {
+			t.Errorf("at UTC%+d, got %+v and error %v, want %+v", place.offset, got, err, want)
+		}
+	}
+}
+
+func TestTheYearsRunFrom0To9999(t *testing.T) {
+	lows, day := learn(t, backyard.Temperature, history(730, coldSpring)), date(2027, 4, 1)
+	for _, good := range []time.Time{date(0, 1, 1), date(1, 1, 2), date(9999, 12, 31)} {
+		learn(t, backyard.Temperature, []backyard.Pair{{Date: good}})
+		expectApplied(t, lows, []time.Time{day, good}, []float64{2, 2}, []float64{-1, 2})
+	}
+	for _, bad := range []time.Time{date(-1, 12, 31), {}, date(10000, 1, 1)} {
+		_, err := backyard.Learn(backyard.Temperature, []backyard.Pair{{Date: day}, {Date: bad}})
+		expectValueError(t, err, "date", 1)
+		expectValueError(t, lows.Apply([]time.Time{day, bad}, []float64{2, 2}), "date", 1)
+	}
 }
 
 func TestEmptyInputIsAccepted(t *testing.T) {
