@@ -33,6 +33,8 @@ pub fn Quantity.accepts_reading(self, value: F64) -> Bool {
 
 // Returns a forecast as it stands when there's no correction. Only rain below zero is changed.
 pub fn Quantity.raw(self, forecast: Value) -> Value {
+  claim if self is :temperature or forecast > 0.0 { identical(result, forecast) }
+
   if self is :rain and forecast <= 0.0 { 0.0 } else { forecast }
 }
 
@@ -46,6 +48,13 @@ pub fn to_float(thousandths: Int) -> F64 {
   claim if thousandths == 0 { identical(result, 0.0) }
 
   F64(thousandths) / 1000.0
+}
+
+// A result can be beyond an Amount's range, since the ends of a curve shift a forecast.
+pub proof fn to_float_is_in_thousandths(thousandths: Int) {
+  require -1_000_000_000 <= thousandths <= 1_000_000_000
+
+  claim (to_float(thousandths) * 1000.0 - F64(thousandths)).abs() <= 1e-6
 }
 
 pub proof fn to_float_keeps_order(low: Int, high: Int) {

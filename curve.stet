@@ -88,6 +88,17 @@ pub fn middle_rank(sorted: [Amount], rank: Int) -> Int {
 // Interpolates between the knots. Beyond them it keeps the nearest one's offset, since following
 // the last slope would magnify its noise just when the weather is extreme.
 pub fn Curve.at(self, forecast: Amount) -> Int {
+  spec first = @knots[0]
+  spec last = @knots[@knots.size - 1]
+
+  claim if forecast <= first.forecast { result - forecast == first.reading - first.forecast }
+  claim if forecast >= last.forecast { result - forecast == last.reading - last.forecast }
+  claim every i in 1..@knots.size {
+    if @knots[i - 1].forecast <= forecast < @knots[i].forecast {
+      is_on_line(@knots[i - 1], @knots[i], forecast, result)
+    }
+  }
+
   next = @knots.partition_point(knot => knot.forecast <= forecast)
   if next == 0 { return shifted(@knots[0], forecast) }
   if next == @knots.size { return shifted(@knots[next - 1], forecast) }
@@ -100,9 +111,17 @@ fn between(low: Knot, high: Knot, forecast: Amount) -> Int {
   proved require low.forecast <= forecast < high.forecast and low.reading <= high.reading
 
   claim low.reading <= result <= high.reading
+  claim is_on_line(low, high, forecast, result)
 
   rise = high.reading - low.reading
   low.reading + (forecast - low.forecast) * rise / (high.forecast - low.forecast)
+}
+
+// Says that `value` is the height of the straight line through two knots, rounded down.
+spec fn is_on_line(low: Knot, high: Knot, forecast: Int, value: Int) -> Bool {
+  width = high.forecast - low.forecast
+  weighted = low.reading * (high.forecast - forecast) + high.reading * (forecast - low.forecast)
+  value * width <= weighted < (value + 1) * width
 }
 
 pub proof fn curve_never_falls(curve: Curve, low: Amount, high: Amount) {

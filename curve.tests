@@ -18,6 +18,11 @@ test "it interpolates between knots, and keeps their offset beyond them" {
     == [-7000, -4000, -1500, 1000, 2000, 5000, 8000]
 }
 
+test "an interpolated result is rounded down, on both sides of zero" {
+  curve = Curve { knots: [knot(-3, -1), knot(0, 0), knot(3, 1)] }
+  expect [-2, -1, 1, 2].map(forecast => curve.at(forecast)) == [-1, -1, 0, 0]
+}
+
 test "equal forecasts share one knot, at their median reading" {
   curve = fitted([5, 5, 5, 5, 5, 5, 5, 9, 9], [1, 2, 3, 4, 5, 6, 7, 8, 9])
   expect curve.knots == [knot(5, 4), knot(9, 9)]

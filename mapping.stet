@@ -68,6 +68,11 @@ pub fn Mapping.at(self, forecast: Amount) -> Int {
     result >= 0 and (forecast > threshold or result == 0)
   }
 
+  claim if @dry_threshold is none { result == @curve.at(forecast) }
+  claim if @dry_threshold is some(threshold) and forecast > threshold {
+    result == @curve.at(forecast)
+  }
+
   if @dry_threshold is some(threshold) and forecast <= threshold { return 0 }
   @curve.at(forecast)
 }
