@@ -78,11 +78,30 @@ pub fn middle_rank(sorted: [Amount], rank: Int) -> Int {
   proved require sorted.is_sorted() and 0 <= rank < sorted.size
 
   claim 0 <= result < sorted.size and sorted[result] == sorted[rank]
+  claim result == middle_of_equals(sorted, sorted[rank])
 
   amount = sorted[rank]
   start = sorted.partition_point(other => other < amount)
   end = sorted.partition_point(other => other <= amount)
+  proof counted_come_first(sorted, amount - 1)
+  proof counted_come_first(sorted, amount)
   (start + end) / 2
+}
+
+// Returns the rank that's halfway through the amounts that equal this one.
+pub spec fn middle_of_equals(amounts: [Amount], amount: Int) -> Int {
+  (count_up_to(amounts, amount - 1) + count_up_to(amounts, amount)) / 2
+}
+
+pub spec fn count_up_to(amounts: [Amount], limit: Int) -> Int {
+  amounts.count(amount => amount <= limit)
+}
+
+// In a sorted list, a count of the amounts up to a limit is also where the higher ones start.
+pub proof fn counted_come_first(sorted: [Amount], limit: Int) {
+  require sorted.is_sorted()
+
+  claim every rank, amount in sorted { (amount <= limit) == (rank < count_up_to(sorted, limit)) }
 }
 
 // Interpolates between the knots. Beyond them it keeps the nearest one's offset, since following

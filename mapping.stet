@@ -3,7 +3,7 @@
 must not panic
 
 import ./amounts { Amount, Quantity }
-import ./curve { Curve, Knot, middle_rank }
+import ./curve { Curve, Knot, count_up_to, middle_of_equals, middle_rank }
 
 // One day's raw forecast, and what the station read.
 pub data Sample { forecast: Amount, reading: Amount }
@@ -23,6 +23,13 @@ pub fn Mapping.fit(quantity: Quantity, samples: [Sample]) -> Mapping {
   }
 
   claim (result.dry_threshold is not none) == (quantity is :rain)
+  claim if result.dry_threshold is some(threshold) {
+    is_best_threshold(
+      threshold,
+      samples.map(sample => sample.forecast),
+      samples.count(sample => sample.reading == 0),
+    )
+  }
 
   forecasts = samples.map(sample => sample.forecast).sorted()
   readings = samples.map(sample => sample.reading).sorted()
@@ -37,6 +44,9 @@ pub fn Mapping.fit(quantity: Quantity, samples: [Sample]) -> Mapping {
 fn fit_rain(forecasts: [Amount], readings: [Amount]) -> Mapping {
   proved require forecasts.size == readings.size and forecasts.is_sorted() and readings.is_sorted()
   proved require forecasts.all(forecast => forecast >= 0) and readings.all(reading => reading >= 0)
+
+  claim result.dry_threshold is some(learned)
+    and is_best_threshold(learned, forecasts, readings.count(reading => reading == 0))
 
   threshold = highest_dry_forecast(forecasts, readings.count(reading => reading == 0))
   dry = Knot { forecast: threshold, reading: 0 }
@@ -54,12 +64,83 @@ fn fit_rain(forecasts: [Amount], readings: [Amount]) -> Mapping {
 // that as equal forecasts allow. A forecast of zero is always dry, so rain is never invented.
 fn highest_dry_forecast(forecasts: [Amount], dry_days: Int) -> Amount {
   proved require forecasts.is_sorted() and 0 <= dry_days <= forecasts.size
+  proved require forecasts.all(forecast => forecast >= 0)
+
+  claim is_best_threshold(result, forecasts, dry_days)
 
   for rank in reverse 0..dry_days {
-    if middle_rank(forecasts, rank) < dry_days { return forecasts[rank] }
+    invariant every above in rank..dry_days {
+      middle_of_equals(forecasts, forecasts[above]) >= dry_days
+    }
+
+    if middle_rank(forecasts, rank) < dry_days {
+      proof last_mostly_dry_is_best(forecasts, dry_days, forecasts[rank])
+      return forecasts[rank]
+    }
   }
 
+  proof last_mostly_dry_is_best(forecasts, dry_days, 0)
   0
+}
+
+// Says that no threshold comes nearer to the station's number of dry days, and that no lower one
+// comes as near. So a day is never made dry unless that improves the count.
+spec fn is_best_threshold(threshold: Int, forecasts: [Amount], dry_days: Int) -> Bool {
+  own = miscount(threshold, forecasts, dry_days)
+  threshold >= 0 and every other: Amount {
+    if other >= threshold {
+      own <= miscount(other, forecasts, dry_days)
+    } else {
+      other < 0 or own < miscount(other, forecasts, dry_days)
+    }
+  }
+}
+
+spec fn miscount(threshold: Int, forecasts: [Amount], dry_days: Int) -> Int {
+  (count_up_to(forecasts, threshold) - dry_days).abs()
+}
+
+proof fn last_mostly_dry_is_best(forecasts: [Amount], dry_days: Int, threshold: Amount) {
+  require forecasts.is_sorted() and 0 <= dry_days <= forecasts.size and threshold >= 0
+  require threshold == 0
+    or forecasts.has(threshold) and middle_of_equals(forecasts, threshold) < dry_days
+  require every rank in 0..dry_days {
+    if forecasts[rank] > threshold { middle_of_equals(forecasts, forecasts[rank]) >= dry_days }
+  }
+
+  claim is_best_threshold(threshold, forecasts, dry_days)
+
+  spec next = count_up_to(forecasts, threshold)
+  curve.counted_come_first(forecasts, threshold)
+  curve.counted_come_first(forecasts, threshold - 1)
+  prove every other: Amount {
+    if 0 <= other < threshold {
+      miscount(threshold, forecasts, dry_days) < miscount(other, forecasts, dry_days)
+    }
+  } by {
+    prove count_up_to(forecasts, other) <= count_up_to(forecasts, threshold - 1)
+    prove count_up_to(forecasts, threshold - 1) < next
+  }
+
+  prove every other: Amount {
+    if other >= threshold {
+      miscount(threshold, forecasts, dry_days) <= miscount(other, forecasts, dry_days)
+    }
+  } by {
+    prove count_up_to(forecasts, other) >= next
+    if next < dry_days {
+      prove forecasts[next] > threshold
+      curve.counted_come_first(forecasts, forecasts[next] - 1)
+      prove count_up_to(forecasts, forecasts[next] - 1) <= next
+      prove if other < forecasts[next] {
+        count_up_to(forecasts, other) <= count_up_to(forecasts, forecasts[next] - 1)
+      }
+
+      prove if other >= forecasts[next] {
+        count_up_to(forecasts, other) >= count_up_to(forecasts, forecasts[next])
+      }
+    }
+  }
 }
 
 // Returns the corrected forecast, in thousandths.

@@ -26,6 +26,14 @@ test "equal forecasts are dry if most of their days were" {
   expect fit(:rain, forecasts, [0, 0, 600, 700, 4000]).dry_threshold == 100
 }
 
+test "equal forecasts stay wet if just half of their days were dry" {
+  expect fit(:rain, [100, 500, 500, 4000], [0, 0, 700, 4000]).dry_threshold == 100
+}
+
+test "a trace of rain isn't a dry day" {
+  expect fit(:rain, [100, 200, 300], [0, 1, 1]).dry_threshold == 100
+}
+
 test "a yard that's wetter than the forecast gets no rain from a dry forecast" {
   mapping = fit(:rain, [0, 0, 0, 1000], [each(0, 500), 1000, 2000, 3000])
   expect mapping.dry_threshold == 0
