@@ -38,22 +38,72 @@ pub fn Curve.fit(forecasts: [Amount], readings: [Amount]) -> Curve {
   proved require forecasts.is_sorted() and readings.is_sorted()
 
   claim every knot in result.knots { is_matched(knot, forecasts, readings) }
+  claim is_fitted(result.knots, forecasts, readings)
 
   bands = forecasts.size.isqrt()
   band_size = forecasts.size / bands
   first_rank = (forecasts.size - (bands - 1) * band_size) / 2
 
+  prove band_middle(forecasts.size, bands, 0) == first_rank
   var knots: List<Knot> = [knot_at(forecasts, readings, first_rank)]
   for band in 1..bands {
     invariant knots.size > 0 and is_rising(knots)
     invariant every kept in knots { is_matched(kept, forecasts, readings) }
+    invariant every kept in knots { has_middle_reading(kept, forecasts, readings) }
+    invariant is_in_band(knots[knots.size - 1], forecasts, bands, band - 1)
+    invariant covers_bands(knots, forecasts, bands, band)
 
+    prove band_middle(forecasts.size, bands, band) == first_rank + band * band_size
+    prove band_middle(forecasts.size, bands, band - 1) == first_rank + band * band_size - band_size
     knot = knot_at(forecasts, readings, first_rank + band * band_size)
     last = knots[knots.size - 1]
+    proof matched_knots_rise(last, knot, forecasts, readings)
     if knot.forecast > last.forecast { knots.push(knot) }
   }
 
   Curve { knots }
+}
+
+// Says that these are the knots for a sorted history. With no history, there are none.
+pub spec fn is_fitted(knots: [Knot], forecasts: [Amount], readings: [Amount]) -> Bool {
+  opaque
+
+  bands = Size.of(forecasts.size).map(size => size.isqrt()) else return false
+  covers_bands(knots, forecasts, bands, bands)
+    and every knot in knots { has_middle_reading(knot, forecasts, readings) }
+}
+
+// Says that each of the first `done` bands has a knot, and that there are no others. Bands with
+// equal forecasts share one.
+spec fn covers_bands(knots: [Knot], forecasts: [Amount], bands: Int, done: Int) -> Bool {
+  (every band in 0..done {
+    any knot in knots { is_in_band(knot, forecasts, bands, band) }
+  })
+    and every knot in knots {
+      any band in 0..done { is_in_band(knot, forecasts, bands, band) }
+    }
+}
+
+spec fn is_in_band(knot: Knot, forecasts: [Amount], bands: Int, band: Int) -> Bool {
+  forecasts.get(band_middle(forecasts.size, bands, band)) == knot.forecast
+}
+
+// Returns the rank in the middle of a band. The bands are all the same size, and the days that are
+// left over are shared between the two ends.
+spec fn band_middle(days: Int, bands: Int, band: Int) -> Int {
+  size = days / max(bands, 1)
+  (days - bands * size + (2 * band + 1) * size) / 2
+}
+
+spec fn has_middle_reading(knot: Knot, forecasts: [Amount], readings: [Amount]) -> Bool {
+  readings.get(middle_of_equals(forecasts, knot.forecast)) == knot.reading
+}
+
+proof fn matched_knots_rise(low: Knot, high: Knot, forecasts: [Amount], readings: [Amount]) {
+  require forecasts.is_sorted() and readings.is_sorted()
+  require is_matched(low, forecasts, readings) and is_matched(high, forecasts, readings)
+
+  claim if low.forecast < high.forecast { low.reading <= high.reading }
 }
 
 // Says that the knot's reading has a rank that its forecast has too.
@@ -68,6 +118,7 @@ fn knot_at(forecasts: [Amount], readings: [Amount], rank: Int) -> Knot {
   proved require 0 <= rank < forecasts.size
 
   claim is_matched(result, forecasts, readings)
+  claim result.forecast == forecasts[rank] and has_middle_reading(result, forecasts, readings)
 
   middle = middle_rank(forecasts, rank)
   Knot { forecast: forecasts[middle], reading: readings[middle] }

@@ -3,7 +3,7 @@
 must not panic
 
 import ./amounts { Amount, Quantity }
-import ./curve { Curve, Knot, count_up_to, middle_of_equals, middle_rank }
+import ./curve { Curve, Knot, count_up_to, is_fitted, middle_of_equals, middle_rank }
 
 // One day's raw forecast, and what the station read.
 pub data Sample { forecast: Amount, reading: Amount }
@@ -22,6 +22,17 @@ pub fn Mapping.fit(quantity: Quantity, samples: [Sample]) -> Mapping {
     every sample in samples { sample.could_be_rain() }
   }
 
+  spec ranked_forecasts = samples.map(sample => sample.forecast).sorted()
+  spec ranked_readings = samples.map(sample => sample.reading).sorted()
+
+  claim if quantity is :temperature {
+    is_fitted(result.curve.knots, ranked_forecasts, ranked_readings)
+  }
+
+  claim if quantity is :rain {
+    is_fitted_to_wet_days(result, ranked_forecasts, ranked_readings)
+  }
+
   claim (result.dry_threshold is not none) == (quantity is :rain)
   claim if result.dry_threshold is some(threshold) {
     is_best_threshold(
@@ -33,6 +44,12 @@ pub fn Mapping.fit(quantity: Quantity, samples: [Sample]) -> Mapping {
 
   forecasts = samples.map(sample => sample.forecast).sorted()
   readings = samples.map(sample => sample.reading).sorted()
+  proof order_does_not_move_threshold(
+    forecasts,
+    samples.map(sample => sample.forecast),
+    readings.count(reading => reading == 0),
+  )
+  prove readings.count(reading => reading == 0) == samples.count(sample => sample.reading == 0)
   match quantity {
     :temperature => Mapping { dry_threshold: none, curve: Curve.fit(forecasts, readings) }
     :rain => fit_rain(forecasts, readings)
@@ -47,10 +64,13 @@ fn fit_rain(forecasts: [Amount], readings: [Amount]) -> Mapping {
 
   claim result.dry_threshold is some(learned)
     and is_best_threshold(learned, forecasts, readings.count(reading => reading == 0))
+  claim is_fitted_to_wet_days(result, forecasts, readings)
 
   threshold = highest_dry_forecast(forecasts, readings.count(reading => reading == 0))
   dry = Knot { forecast: threshold, reading: 0 }
   first_wet = forecasts.partition_point(forecast => forecast <= threshold)
+  proof curve.counted_come_first(forecasts, threshold)
+  prove first_wet == count_up_to(forecasts, threshold)
   wet_curve = if first_wet == forecasts.size {
     Curve.through(dry)
   } else {
@@ -58,6 +78,13 @@ fn fit_rain(forecasts: [Amount], readings: [Amount]) -> Mapping {
   }
 
   Mapping { dry_threshold: threshold, curve: wet_curve }
+}
+
+// Says that after its knot at the threshold, the curve is fitted to all of the ranks above that.
+spec fn is_fitted_to_wet_days(mapping: Mapping, forecasts: [Amount], readings: [Amount]) -> Bool {
+  threshold = mapping.dry_threshold else return false
+  dry = count_up_to(forecasts, threshold)
+  dry <= readings.size and is_fitted(mapping.curve.knots[1..], forecasts[dry..], readings[dry..])
 }
 
 // Returns the threshold that makes as many forecasts dry as the station had dry days, or as near to
@@ -86,6 +113,8 @@ fn highest_dry_forecast(forecasts: [Amount], dry_days: Int) -> Amount {
 // Says that no threshold comes nearer to the station's number of dry days, and that no lower one
 // comes as near. So a day is never made dry unless that improves the count.
 spec fn is_best_threshold(threshold: Int, forecasts: [Amount], dry_days: Int) -> Bool {
+  opaque
+
   own = miscount(threshold, forecasts, dry_days)
   threshold >= 0 and every other: Amount {
     if other >= threshold {
@@ -98,6 +127,16 @@ spec fn is_best_threshold(threshold: Int, forecasts: [Amount], dry_days: Int) ->
 
 spec fn miscount(threshold: Int, forecasts: [Amount], dry_days: Int) -> Int {
   (count_up_to(forecasts, threshold) - dry_days).abs()
+}
+
+proof fn order_does_not_move_threshold(a: [Amount], b: [Amount], dry_days: Int) {
+  require is_permutation(a, b)
+
+  claim every threshold: Amount {
+    is_best_threshold(threshold, a, dry_days) == is_best_threshold(threshold, b, dry_days)
+  }
+
+  prove every limit: Amount { miscount(limit, a, dry_days) == miscount(limit, b, dry_days) }
 }
 
 proof fn last_mostly_dry_is_best(forecasts: [Amount], dry_days: Int, threshold: Amount) {

@@ -32,8 +32,11 @@ pub fn Trial.run(quantity: Quantity, days: [Day]) -> Trial {
     every day in days { day.sample.could_be_rain() }
   }
 
-  spec tested = days.filter(day => result.withheld_months.has(day.month)).map(day => day.sample)
-  spec others = days.filter(day => not result.withheld_months.has(day.month)).map(day => day.sample)
+  spec chosen = months_to_withhold(days.map(day => day.month))
+  spec tested = days.filter(day => chosen.has(day.month)).map(day => day.sample)
+  spec others = days.filter(day => not chosen.has(day.month)).map(day => day.sample)
+
+  claim identical(result.withheld_months, chosen)
 
   // A winner was learned from the other months alone, and beat the raw forecast on these.
   claim if result.winner is some(winner) {
@@ -51,6 +54,9 @@ pub fn Trial.run(quantity: Quantity, days: [Day]) -> Trial {
   withheld_months = months_to_withhold(days.map(day => day.month))
   withheld = days.filter(day => withheld_months.has(day.month)).map(day => day.sample)
   learning = days.filter(day => not withheld_months.has(day.month)).map(day => day.sample)
+  prove identical(withheld_months, chosen)
+  prove identical(withheld, tested)
+  prove identical(learning, others)
   untested = Trial { withheld_months, learning_days: learning.size, withheld_days: withheld.size }
   if learning.size < min_days or withheld.size < min_days { return untested }
 
