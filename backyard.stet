@@ -149,7 +149,23 @@ pub data Report {
 
 // Says whether a season's forecasts are corrected, and why.
 export fn Correction.report(self, season: Season) -> Report {
-  claim (result.verdict is :applied) == (@trial(season).winner is not none)
+  spec own = @trial(season)
+
+  claim (result.verdict is :applied) == (own.winner is not none)
+  claim (result.verdict is :no_better) == (own.winner is none and own.errors is not none)
+  claim result.learning_days == own.learning_days and result.withheld_days == own.withheld_days
+  claim result.withheld_months == own.withheld_months.keys()
+  claim if own.errors is some(sums) {
+    identical(result.raw_error, some(mean(sums.raw, own.withheld_days)))
+      and identical(result.corrected_error, some(mean(sums.corrected, own.withheld_days)))
+  } else {
+    result.raw_error is none and result.corrected_error is none
+  }
+
+  // Without this, the rule about dry days would hold of a report that gave too low a threshold.
+  claim if own.winner is some(winner) and winner.dry_threshold is some(learned) {
+    identical(result.dry_threshold, some(to_float(learned)))
+  }
 
   tried = @trial(season)
   verdict: Verdict = if tried.winner is not none {

@@ -31,6 +31,26 @@ test "a report says what was withheld, and how the test went" {
   }
 }
 
+test "a report on a correction that lost gives its errors, and no threshold" {
+  // It's dry whatever the forecast, except in April, which is withheld.
+  history = date(2023, 3, 1).through(date(2023, 5, 31)).map(day => {
+    Pair { date: day, forecast: 2.0, reading: if day.month == 4 { 1.5 } else { 0.0 } }
+  })
+
+  correction = Correction.learn(:rain, history)
+  expect correction.report(:mar_to_may) == Report {
+    verdict: :no_better,
+    learning_days: 62,
+    withheld_days: 30,
+    withheld_months: [YearMonth { year: 2023, month: 4 }],
+    raw_error: 0.5,
+    corrected_error: 1.5,
+    dry_threshold: none,
+  }
+
+  expect applied(correction, [date(2024, 3, 1)], [0.0001]) == [0.0001]
+}
+
 test "each season gets its own verdict" {
   history = date(2023, 3, 1).through(date(2023, 9, 30)).map(day => {
     Pair { date: day, forecast: 5.0, reading: if day.month <= 5 { 2.0 } else { 5.0 } }

@@ -37,6 +37,12 @@ pub fn Trial.run(quantity: Quantity, days: [Day]) -> Trial {
   spec others = days.filter(day => not chosen.has(day.month)).map(day => day.sample)
 
   claim identical(result.withheld_months, chosen)
+  claim result.learning_days == others.size and result.withheld_days == tested.size
+  claim (result.errors is not none) == (others.size >= 20 and tested.size >= 20)
+  claim if result.errors is some(sums) {
+    sums.raw == raw_error(tested)
+      and sums.corrected == corrected_error(Mapping.fit(quantity, others), tested)
+  }
 
   // A winner was learned from the other months alone, and beat the raw forecast on these.
   claim if result.winner is some(winner) {
