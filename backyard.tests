@@ -101,6 +101,25 @@ test "each forecast is corrected by the season of its own date" {
     == [1.23456, -1.5, -10.0, 1.23456]
 }
 
+test "the furthest accepted values are corrected exactly" {
+  (quantity, forecast, reading, next, expected) = each(
+    (Quantity.temperature, -200.0, 200.0, 200.0, 600.0),
+    (Quantity.temperature, 200.0, -200.0, -200.0, -600.0),
+    (Quantity.rain, 0.001, 2000.0, 2000.0, 3999.999),
+    (Quantity.rain, 2000.0, 0.0, 2000.0, 0.0),
+  )
+
+  history = years(9999, 9999).map(day => Pair { date: day, forecast, reading })
+  expect applied(Correction.learn(quantity, history), [date(0, 1, 1)], [next]) == [expected]
+}
+
+test "a history's order doesn't change what's learned" {
+  quantity = each(Quantity.all)
+  history = false_drizzle(1, years(2020, 2022))
+  expect Correction.learn(quantity, history.sorted_by(pair => pair.reading))
+    == Correction.learn(quantity, history)
+}
+
 test "it warns of frosts that the forecast missed, in a year that it never saw" {
   correction = Correction.learn(:temperature, frost_hollow(1, years(2020, 2022)))
   frosts = frost_hollow(2, years(2023, 2023)).filter(pair => pair.reading <= 0.0)

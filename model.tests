@@ -83,6 +83,19 @@ fn odd_history(quantity: Quantity, seed: Int) -> List<Pair> {
   history
 }
 
+// Lowers the forecasts, so that some are below zero. For temperatures, so are some readings.
+fn lowered(quantity: Quantity, history: [Pair], drop: F64) -> List<Pair> {
+  history.map(pair => Pair {
+    date: pair.date,
+    forecast: pair.forecast - drop,
+    reading: if quantity is :rain { pair.reading } else { pair.reading - drop },
+  })
+}
+
+fn plain_raw(quantity: Quantity, forecast: F64) -> F64 {
+  if quantity is :rain { max(forecast, 0.0) } else { forecast }
+}
+
 // The library rounds each interpolated result down to a thousandth.
 const tolerance = 0.001
 
@@ -92,18 +105,20 @@ fn is_close(actual: F64?, expected: F64) -> Bool {
 
 test "the library agrees with the plain version" {
   quantity = each(Quantity.all)
-  history = odd_history(quantity, each(0..150))
-  correction = Correction.learn(quantity, history)
+  drop = each(0.0, if quantity is :rain { 0.75 } else { 12.0 })
+  given = lowered(quantity, odd_history(quantity, each(0..150)), drop)
+  correction = Correction.learn(quantity, given)
+  history = given.map(pair => Pair { ..pair, forecast: plain_raw(quantity, pair.forecast) })
   for season in Season.all {
     (learning, withheld) = plain_split(history, season)
     report = correction.report(season)
     expect (report.learning_days, report.withheld_days) == (learning.size, withheld.size)
     expect (report.verdict is :too_little_history) == (learning.size < 20 or withheld.size < 20)
 
-    probes = List.filled_by(100, at => F64(at) / 4.0)
+    probes = List.filled_by(100, at => F64(at) / 4.0 - drop)
     var results = copy probes
     correction.apply(List.filled(100, date(2030, Int(season) * 3 + 1, 15)), edit results)
-    if report.verdict is not :applied { expect results == probes }
+    if report.verdict is not :applied { expect results == probes.map(x => plain_raw(quantity, x)) }
     if report.verdict is :too_little_history { continue }
 
     points = plain_fit(quantity, learning)
@@ -119,7 +134,8 @@ test "the library agrees with the plain version" {
     if report.verdict is :applied {
       expect report.dry_threshold == if quantity is :rain { points[0].x } else { none }
       for at, x in probes {
-        expect is_close(results[at], plain_correct(quantity, points, x))
+        expected = plain_correct(quantity, points, x)
+        expect is_close(results[at], expected) and results[at] <= expected + 1e-9
       }
     }
   }
