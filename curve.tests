@@ -1,4 +1,6 @@
 fn fitted(forecasts: [Amount], readings: [Amount]) -> Curve {
+  require forecasts.size == readings.size and forecasts.size > 0
+
   Curve.fit(forecasts.sorted(), readings.sorted())
 }
 

@@ -1,4 +1,7 @@
 fn fit(quantity: Quantity, forecasts: [Amount], readings: [Amount]) -> Mapping {
+  require forecasts.size == readings.size and forecasts.size > 0
+  require quantity is :temperature or (forecasts + readings).all(amount => amount >= 0)
+
   samples = List.filled_by(forecasts.size, day => {
     Sample { forecast: forecasts[day], reading: readings[day] }
   })
