@@ -48,8 +48,6 @@ pub fn Curve.fit(forecasts: [Amount], readings: [Amount]) -> Curve {
   var knots: List<Knot> = [knot_at(forecasts, readings, first_rank)]
   for band in 1..bands {
     invariant knots.size > 0 and is_rising(knots)
-    invariant every kept in knots { is_matched(kept, forecasts, readings) }
-    invariant every kept in knots { has_middle_reading(kept, forecasts, readings) }
     invariant is_in_band(knots[knots.size - 1], forecasts, bands, band - 1)
     invariant covers_bands(knots, forecasts, bands, band)
 

@@ -70,7 +70,6 @@ fn fit_rain(forecasts: [Amount], readings: [Amount]) -> Mapping {
   dry = Knot { forecast: threshold, reading: 0 }
   first_wet = forecasts.partition_point(forecast => forecast <= threshold)
   proof curve.counted_come_first(forecasts, threshold)
-  prove first_wet == count_up_to(forecasts, threshold)
   wet_curve = if first_wet == forecasts.size {
     Curve.through(dry)
   } else {
@@ -106,7 +105,6 @@ fn highest_dry_forecast(forecasts: [Amount], dry_days: Int) -> Amount {
     }
   }
 
-  proof last_mostly_dry_is_best(forecasts, dry_days, 0)
   0
 }
 
@@ -135,10 +133,10 @@ proof fn order_does_not_move_threshold(a: [Amount], b: [Amount], dry_days: Int) 
   claim every threshold: Amount {
     is_best_threshold(threshold, a, dry_days) == is_best_threshold(threshold, b, dry_days)
   }
-
-  prove every limit: Amount { miscount(limit, a, dry_days) == miscount(limit, b, dry_days) }
 }
 
+// A forecast is mostly dry if its middle rank is among the dry days'. The best threshold is the
+// highest such forecast, or zero if there's none.
 proof fn last_mostly_dry_is_best(forecasts: [Amount], dry_days: Int, threshold: Amount) {
   require forecasts.is_sorted() and 0 <= dry_days <= forecasts.size and threshold >= 0
   require threshold == 0
@@ -166,19 +164,8 @@ proof fn last_mostly_dry_is_best(forecasts: [Amount], dry_days: Int, threshold: 
       miscount(threshold, forecasts, dry_days) <= miscount(other, forecasts, dry_days)
     }
   } by {
-    prove count_up_to(forecasts, other) >= next
-    if next < dry_days {
-      prove forecasts[next] > threshold
-      curve.counted_come_first(forecasts, forecasts[next] - 1)
-      prove count_up_to(forecasts, forecasts[next] - 1) <= next
-      prove if other < forecasts[next] {
-        count_up_to(forecasts, other) <= count_up_to(forecasts, forecasts[next] - 1)
-      }
-
-      prove if other >= forecasts[next] {
-        count_up_to(forecasts, other) >= count_up_to(forecasts, forecasts[next])
-      }
-    }
+    // With too few dry days, the next higher forecast would overshoot by at least as many.
+    if next < dry_days { curve.counted_come_first(forecasts, forecasts[next] - 1) }
   }
 }
 

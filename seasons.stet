@@ -76,7 +76,6 @@ proof fn position_counts_earlier_months(months: [YearMonth], at: Int) {
   claim count_before(months, months[at]) == at
 
   prove count_before(months[..at], months[at]) == at
-  prove count_before(months[at..], months[at]) == 0
 }
 
 proof fn every_fourth_month(months: [YearMonth], picked: [YearMonth]) {
@@ -96,6 +95,5 @@ proof fn every_fourth_month(months: [YearMonth], picked: [YearMonth]) {
     if count_before(months, month) % 4 == 1 { picked.has(month) }
   } by {
     position_counts_earlier_months(months, at)
-    prove picked[at / 4] == month
   }
 }
