@@ -2,6 +2,8 @@
 
 must not panic
 
+part proofs/seasons
+
 import time { Date, YearMonth }
 
 // The seasons are named by their months, so that they suit either hemisphere.
@@ -64,36 +66,8 @@ spec fn count_before(months: [YearMonth], month: YearMonth) -> Int {
   months.count(other => is_before(other, month))
 }
 
-pub spec fn is_oldest_first(months: [YearMonth]) -> Bool {
+spec fn is_oldest_first(months: [YearMonth]) -> Bool {
   every j in 0..months.size {
     every i in 0..j { is_before(months[i], months[j]) }
-  }
-}
-
-proof fn position_counts_earlier_months(months: [YearMonth], at: Int) {
-  require is_oldest_first(months) and 0 <= at < months.size
-
-  claim count_before(months, months[at]) == at
-
-  prove count_before(months[..at], months[at]) == at
-}
-
-proof fn every_fourth_month(months: [YearMonth], picked: [YearMonth]) {
-  require is_oldest_first(months) and picked.size == (months.size + 2) / 4
-  require every i, month in picked { month == months[4 * i + 1] }
-
-  claim is_oldest_first(picked)
-  claim every month: YearMonth {
-    picked.has(month) == (months.has(month) and count_before(months, month) % 4 == 1)
-  }
-
-  prove every i, month in picked { months.has(month) and count_before(months, month) % 4 == 1 } by {
-    position_counts_earlier_months(months, 4 * i + 1)
-  }
-
-  prove every at, month in months {
-    if count_before(months, month) % 4 == 1 { picked.has(month) }
-  } by {
-    position_counts_earlier_months(months, at)
   }
 }
