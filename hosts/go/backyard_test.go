@@ -138,6 +138,18 @@ func TestBadHistoryIsRefused(t *testing.T) {
 	}
 }
 
+func TestValuesReachTheLibraryExactly(t *testing.T) {
+	day, tooHot := date(2027, 4, 1), math.Nextafter(200, 999)
+	lows := learn(t, backyard.Temperature, []backyard.Pair{{Date: day, Forecast: 200, Reading: 200}})
+	expectApplied(t, lows, []time.Time{day}, []float64{200}, []float64{200})
+	expectValueError(t, lows.Apply([]time.Time{day}, []float64{tooHot}), "forecast", 0)
+
+	_, err := backyard.Learn(backyard.Temperature, []backyard.Pair{{Date: day, Forecast: tooHot}})
+	expectValueError(t, err, "forecast", 0)
+	_, err = backyard.Learn(backyard.Temperature, []backyard.Pair{{Date: day, Reading: tooHot}})
+	expectValueError(t, err, "reading", 0)
+}
+
 func TestARefusedCallChangesNothing(t *testing.T) {
 	lows := learn(t, backyard.Temperature, history(730, coldSpring))
 	day, forecasts := date(2027, 4, 1), []float64{1, 2, -999}
