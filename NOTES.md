@@ -8,6 +8,9 @@
   corrected. Anything lower is probably a code for a missing value, and is refused.
 - **What does "beat" mean?** A strictly smaller mean absolute error on that season's withheld
   months. A tie loses, and no margin is asked for, so a narrow win may be luck.
+- **Should a code for a missing value be refused if it could be weather?** It isn't. A temperature
+  of -99 or -99.9 (possible in °F) and rain of 999 (possible in mm) are taken as real, since the
+  library doesn't know the unit. The daemon has to leave those days out.
 
 ## Rules that must always hold
 1. My forecast is only changed by a correction that beat the raw forecast on withheld months.

@@ -72,30 +72,55 @@ func main() {
 - `Reports` gives each season's verdict, withheld months, errors and dry threshold. A season needs
   about two months of history before it can be corrected.
 - Keep the **raw** forecasts for your history, and apply a correction to them only once.
-- Leave out days on which the station wasn't working. A blocked gauge looks like dry weather.
+- Leave out days on which the station wasn't working. A blocked gauge looks like dry weather, and
+  a code for a missing value looks like weather too if it's in range, as a temperature of -99.9 is.
 - There's nothing to save or close. Ten years of days take under a millisecond to learn, so learn
   again at startup and whenever the history grows. Goroutines may share a correction.
 
 ## What's proved
-These hold for every input to the Stet library:
+These hold for every input to the Stet library. It rounds values to thousandths of a unit before it
+learns from them or corrects them, and the counts and errors here are of those rounded values.
+
+Of your forecasts:
 - A season is corrected exactly when it has 20 days to learn from, 20 withheld days, and a smaller
-  absolute error on those than the raw forecast, measured in thousandths of a unit. In other seasons
-  forecasts are left as they were, except that negative rain becomes zero.
+  absolute error on those than the raw forecast. In other seasons forecasts are left as they were,
+  except that negative rain becomes zero.
 - The correction that's applied is the one that was tested, and it was fitted without the withheld
   months.
 - For the same date, a higher forecast never gives a lower result.
-- Rain is never negative. Where rain is corrected, a forecast at or below the reported dry threshold
-  becomes exactly zero.
-- The library refuses a call only for a value that's out of range or for arrays of different sizes,
-  and then changes no forecast. It never panics, though it can run out of memory.
+- Rain is never negative, and a rain forecast of zero or less always becomes zero. Where rain is
+  corrected, a forecast at or below the reported dry threshold becomes exactly zero.
+
+Of what's learned:
+- Each season learns from its own months, and withholds the 2nd, 6th, 10th and so on of those that
+  have any history. A past rain forecast below zero counts as zero.
+- On the days that it's learned from, no other threshold of zero or more comes nearer to the
+  station's number of dry days. If several come as near, it's the lowest.
+- The curve joins forecasts to readings of the same rank, at the middle of each of about √n bands
+  of the n days. For rain it starts from zero at the threshold, and the bands are of the days above
+  that. Between those points it's a straight line, rounded down, and past the ends it keeps the
+  nearer one's offset.
+- A report gives its season's verdict, numbers of days and dry threshold, and its withheld months,
+  oldest first.
+
+Of bad input:
+- The library refuses a call exactly when a value is NaN or outside the ranges in NOTES.md, or when
+  the arrays' sizes differ. It then changes no forecast, and names the first bad value if that was
+  the cause.
+- It never panics, though it can run out of memory.
+
+The proofs stop at the library's three calls, and take Stet's standard library as correct. They
+don't show that a correction which won its test will help with future weather.
 
 ## What's only tested
-- That the curve matches the two distributions, and the threshold the number of dry days. Both are
-  compared with a plain version, and tried on made-up frost hollows and drizzle, but not yet on a
-  real station's records.
-- Which season a date is in, which months are withheld, the accepted ranges, turning thousandths
-  back into floats, and the days, months and errors in a report.
-- The Go package, which checks dates and converts values. Its tests include concurrent calls and a
-  million days of history.
+- That the method works: it finds made-up frost hollows and drizzle in years that it never saw. It
+  hasn't been tried on a real station's records.
+- The division that turns a report's errors into means. The sums that it divides are proved.
+- That a history's order doesn't matter.
+- The Go package. It reads each date in its own location, checks the dates at run time, and converts
+  values, errors and reports. Its tests include concurrent calls and a million days of history.
+
+The tests also compare the whole library with a slow, plain version, on short and gappy histories.
+To check everything, run `stet prove --thorough` and then `stet test --thorough --scripts`.
 
 NOTES.md has the finer rules.

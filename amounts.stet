@@ -3,7 +3,7 @@
 // Callers use floats. The library uses whole thousandths, so that interpolation and the comparison
 // of errors are exact, and don't depend on the order of the history.
 
-// No weather on record is outside these ranges in °C, °F, millimeters or inches, but the usual
+// No weather on record is outside these ranges in °C, °F, millimeters or inches, but some common
 // codes for a missing value are, such as -999 and 9999. A model's rain can be a little below zero.
 pub table Quantity | lowest_forecast: F64 | lowest_reading: F64 | highest: F64 {
   temperature      | -200.0               | -200.0              | 200.0
