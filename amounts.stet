@@ -46,6 +46,7 @@ pub fn to_amount(value: Value) -> Amount {
 
 pub fn to_float(thousandths: Int) -> F64 {
   claim if thousandths == 0 { identical(result, 0.0) }
+  claim if thousandths >= 0 { result >= 0.0 }
 
   F64(thousandths) / 1000.0
 }
