@@ -101,6 +101,18 @@ test "each forecast is corrected by the season of its own date" {
     == [1.23456, -1.5, -10.0, 1.23456]
 }
 
+test "two mild days of hourly pairs don't hide the spring's frosts" {
+  history = [date(2026, 3, 31), date(2026, 4, 1)].flat_map(day => {
+    List.filled_by(24, hour => {
+      Pair { date: day, forecast: 5.0 + F64(hour) / 4.0, reading: 11.0 + F64(hour) / 4.0 }
+    })
+  })
+
+  correction = Correction.learn(:temperature, history)
+  expect applied(correction, [date(2026, 4, 20)], [-3.0]) == [-3.0]
+  expect correction.report(:mar_to_may).verdict == :too_little_history
+}
+
 test "the furthest accepted values are corrected exactly" {
   (quantity, forecast, reading, next, expected) = each(
     (Quantity.temperature, -200.0, 200.0, 200.0, 600.0),
