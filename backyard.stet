@@ -75,12 +75,21 @@ fn run_trial(quantity: Quantity, history: [Pair], season: Season) -> Trial {
 
   claim identical(result, Trial.run(quantity, own.map(pair => to_day(quantity, pair))))
 
+  // A few days of odd weather never decide a season, however many pairs they have.
+  claim result.withheld_days
+    == count_dates(own.filter(pair => result.withheld_months.has(pair.date.year_month())))
+  claim result.learning_days
+    == count_dates(own.filter(pair => not result.withheld_months.has(pair.date.year_month())))
+  claim if result.winner is not none { result.learning_days >= 20 and result.withheld_days >= 20 }
+
   in_season = history.filter(pair => Season.of(pair.date) == season)
 
   // Each pair that's kept was in the history, so it can be converted.
   prove every pair in in_season { is_valid(quantity, pair) }
   Trial.run(quantity, in_season.map(pair => to_day(quantity, pair)))
 }
+
+spec fn count_dates(pairs: [Pair]) -> Int { Set.of(pairs.map(pair => pair.date)).size }
 
 fn to_day(quantity: Quantity, pair: Pair) -> Day {
   proved require is_valid(quantity, pair)

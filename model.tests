@@ -1,5 +1,5 @@
 // Compares the library with a slow, plain version in floats that shares none of its logic, on
-// histories that are short, gappy, unsorted and full of ties.
+// histories that are short, gappy, unsorted and full of ties and repeated dates.
 import random
 import ./amounts { Quantity }
 import ./backyard { Correction, Pair }
@@ -68,6 +68,12 @@ fn plain_split(history: [Pair], season: Season) -> (List<Pair>, List<Pair>) {
   (learning, withheld)
 }
 
+fn plain_days(pairs: [Pair]) -> Int {
+  var dates = pairs.map(pair => pair.date).sorted()
+  dates.dedup()
+  dates.size
+}
+
 fn odd_history(quantity: Quantity, seed: Int) -> List<Pair> {
   var rng = random.new(seed), history = List<Pair>()
   levels = rng.between(1, 40)
@@ -81,6 +87,18 @@ fn odd_history(quantity: Quantity, seed: Int) -> List<Pair> {
   }
 
   history
+}
+
+// Adds up to `most` more pairs for each date, with other values.
+fn repeated(history: [Pair], most: Int) -> List<Pair> {
+  var rng = random.new(history.size), pairs = copy history
+  for pair in history {
+    for other in rng.sample(history, min(rng.below(most + 1), history.size)) {
+      pairs.push(Pair { ..other, date: pair.date })
+    }
+  }
+
+  pairs
 }
 
 // Lowers the forecasts, so that some are below zero. For temperatures, so are some readings.
@@ -106,14 +124,17 @@ fn is_close(actual: F64?, expected: F64) -> Bool {
 test "the library agrees with the plain version" {
   quantity = each(Quantity.all)
   drop = each(0.0, if quantity is :rain { 0.75 } else { 12.0 })
-  given = lowered(quantity, odd_history(quantity, each(0..150)), drop)
+  repeats = each(0, 4)
+  seed = each(0..if repeats == 0 { 150 } else { 40 })
+  given = lowered(quantity, repeated(odd_history(quantity, seed), repeats), drop)
   correction = Correction.learn(quantity, given)
   history = given.map(pair => Pair { ..pair, forecast: plain_raw(quantity, pair.forecast) })
   for season in Season.all {
     (learning, withheld) = plain_split(history, season)
     report = correction.report(season)
-    expect (report.learning_days, report.withheld_days) == (learning.size, withheld.size)
-    expect (report.verdict is :too_little_history) == (learning.size < 20 or withheld.size < 20)
+    (learning_days, withheld_days) = (plain_days(learning), plain_days(withheld))
+    expect (report.learning_days, report.withheld_days) == (learning_days, withheld_days)
+    expect (report.verdict is :too_little_history) == (learning_days < 20 or withheld_days < 20)
 
     probes = List.filled_by(100, at => F64(at) / 4.0 - drop)
     var results = copy probes
@@ -122,10 +143,10 @@ test "the library agrees with the plain version" {
     if report.verdict is :too_little_history { continue }
 
     points = plain_fit(quantity, learning)
-    days = F64(withheld.size)
-    raw = withheld.sum(it => (it.forecast - it.reading).abs()) / days
+    pairs = F64(withheld.size)
+    raw = withheld.sum(it => (it.forecast - it.reading).abs()) / pairs
     corrected =
-      withheld.sum(it => (plain_correct(quantity, points, it.forecast) - it.reading).abs()) / days
+      withheld.sum(it => (plain_correct(quantity, points, it.forecast) - it.reading).abs()) / pairs
     expect is_close(report.raw_error, raw) and is_close(report.corrected_error, corrected)
     if (corrected - raw).abs() > tolerance {
       expect (report.verdict is :applied) == (corrected < raw)
