@@ -24,7 +24,8 @@
 - The seasons are December to February, March to May, June to August and September to November.
   They aren't blended, so a correction can jump on the first day of one.
 - Of a season's months that have any history, the 2nd, 6th, 10th and so on are withheld.
-- Every pair counts as a day, even if its date is repeated.
+- A date may have several pairs, such as one for each hour. It counts once toward the 20 days and
+  in a report's numbers of days. In the curve, the dry threshold and the errors, every pair counts.
 - A day is dry only if its reading is zero. A rain forecast of zero always stays zero.
 - Past the ends of a season's curve, a forecast is shifted by as much as at the nearer end.
 - Corrections work in thousandths of a unit. Values are rounded to the nearest, and an interpolated

@@ -83,8 +83,8 @@ learns from them or corrects them, and the counts and errors here are of those r
 
 Of your forecasts:
 - A season is corrected exactly when it has 20 days to learn from, 20 withheld days, and a smaller
-  absolute error on those than the raw forecast. In other seasons forecasts are left as they were,
-  except that negative rain becomes zero.
+  absolute error on those than the raw forecast. A date counts once, however many pairs it has. In
+  other seasons forecasts are left as they were, except that negative rain becomes zero.
 - The correction that's applied is the one that was tested, and it was fitted without the withheld
   months.
 - For the same date, a higher forecast never gives a lower result.
@@ -95,9 +95,9 @@ Of what's learned:
 - Each season learns from its own months, and withholds the 2nd, 6th, 10th and so on of those that
   have any history. A past rain forecast below zero counts as zero.
 - On the days that it's learned from, no other threshold of zero or more comes nearer to the
-  station's number of dry days. If several come as near, it's the lowest.
+  station's number of dry readings. If several come as near, it's the lowest.
 - The curve joins forecasts to readings of the same rank, at the middle of each of about √n bands
-  of the n days. For rain it starts from zero at the threshold, and the bands are of the days above
+  of the n pairs. For rain it starts from zero at the threshold, and the bands are of those above
   that. Between those points it's a straight line, rounded down, and past the ends it keeps the
   nearer one's offset.
 - A report gives its season's verdict, numbers of days and dry threshold, and its withheld months,
@@ -115,7 +115,7 @@ don't show that a correction which won its test will help with future weather.
 ## What's only tested
 - That the method works: it finds made-up frost hollows and drizzle in years that it never saw. It
   hasn't been tried on a real station's records.
-- The division that turns a report's errors into means. The sums that it divides are proved.
+- The division that turns a report's errors into means. The sums and the count are proved.
 - That a history's order doesn't matter.
 - The Go package. It reads each date in its own location, checks the dates at run time, and converts
   values, errors and reports. Its tests include concurrent calls and a million days of history.

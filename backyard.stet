@@ -2,13 +2,13 @@
 
 must not panic
 
-part rules
+part rules, proofs/backyard
 
 import time { Date, YearMonth }
 import ./amounts { Quantity, Value, to_amount, to_float }
 import ./mapping { Sample }
 import ./seasons { Season }
-import ./trial { Day, Trial }
+import ./trial { Entry, Trial }
 
 // A past forecast, and what the station read on that day, in the same unit.
 pub data Pair { date: Date, forecast: F64, reading: F64 }
@@ -24,7 +24,7 @@ pub type Correction { quantity: Quantity, trials: [Trial; 4] }
   }
 
 // Learns a correction for each season, and tests it on withheld months. The history may be in any
-// order, and may have gaps.
+// order, and may have gaps or several pairs for a date.
 export fn Correction.learn(quantity: Quantity, history: [Pair]) -> Correction fails Problem {
   claim succeeds == history.all(pair => is_valid(quantity, pair))
   claim if fails :bad_forecast(at) {
@@ -73,7 +73,7 @@ fn run_trial(quantity: Quantity, history: [Pair], season: Season) -> Trial {
   // The trial is of this season's pairs, and all of them.
   spec own = history.filter(pair => Season.of(pair.date) == season)
 
-  claim identical(result, Trial.run(quantity, own.map(pair => to_day(quantity, pair))))
+  claim identical(result, Trial.run(quantity, own.map(pair => to_entry(quantity, pair))))
 
   // A few days of odd weather never decide a season, however many pairs they have.
   claim result.withheld_days
@@ -86,25 +86,25 @@ fn run_trial(quantity: Quantity, history: [Pair], season: Season) -> Trial {
 
   // Each pair that's kept was in the history, so it can be converted.
   prove every pair in in_season { is_valid(quantity, pair) }
-  Trial.run(quantity, in_season.map(pair => to_day(quantity, pair)))
+  entries = in_season.map(pair => to_entry(quantity, pair))
+  tried = Trial.run(quantity, entries)
+  proof same_dates_split_alike(own, entries, tried.withheld_months)
+  tried
 }
 
 spec fn count_dates(pairs: [Pair]) -> Int { Set.of(pairs.map(pair => pair.date)).size }
 
-fn to_day(quantity: Quantity, pair: Pair) -> Day {
+fn to_entry(quantity: Quantity, pair: Pair) -> Entry {
   proved require is_valid(quantity, pair)
 
-  claim result.month.year == pair.date.year and result.month.month == pair.date.month
+  claim result.date == pair.date
   claim result.sample.reading == to_amount(pair.reading)
   claim result.sample.forecast
     == if quantity is :rain and pair.forecast < 0.0 { 0 } else { to_amount(pair.forecast) }
   claim if quantity is :rain { result.sample.could_be_rain() }
 
   forecast = to_amount(quantity.raw(pair.forecast))
-  Day {
-    month: pair.date.year_month(),
-    sample: Sample { forecast, reading: to_amount(pair.reading) },
-  }
+  Entry { date: pair.date, sample: Sample { forecast, reading: to_amount(pair.reading) } }
 }
 
 fn Correction.trial(self, season: Season) -> read Trial { @trials[Int(season)] }
@@ -144,11 +144,13 @@ pub type Verdict = too_little_history | no_better | applied
 // How one season's correction did in its test.
 pub data Report {
   verdict: Verdict,
+
+  // A date counts once, however many pairs it has.
   learning_days: Size,
   withheld_days: Size,
   withheld_months: List<YearMonth>,
 
-  // The mean absolute errors on the withheld days, if there was a test.
+  // The mean absolute errors of the withheld pairs, if there was a test.
   raw_error: F64?,
   corrected_error: F64?,
 
@@ -165,8 +167,8 @@ export fn Correction.report(self, season: Season) -> Report {
   claim result.learning_days == own.learning_days and result.withheld_days == own.withheld_days
   claim result.withheld_months == own.withheld_months.keys()
   claim if own.errors is some(sums) {
-    identical(result.raw_error, some(mean(sums.raw, own.withheld_days)))
-      and identical(result.corrected_error, some(mean(sums.corrected, own.withheld_days)))
+    identical(result.raw_error, some(mean(sums.raw, sums.samples)))
+      and identical(result.corrected_error, some(mean(sums.corrected, sums.samples)))
   } else {
     result.raw_error is none and result.corrected_error is none
   }
@@ -190,10 +192,10 @@ export fn Correction.report(self, season: Season) -> Report {
     learning_days: tried.learning_days,
     withheld_days: tried.withheld_days,
     withheld_months: tried.withheld_months.keys(),
-    raw_error: tried.errors.map(errors => mean(errors.raw, tried.withheld_days)),
-    corrected_error: tried.errors.map(errors => mean(errors.corrected, tried.withheld_days)),
+    raw_error: tried.errors.map(errors => mean(errors.raw, errors.samples)),
+    corrected_error: tried.errors.map(errors => mean(errors.corrected, errors.samples)),
     dry_threshold: (tried.winner?.dry_threshold).map(threshold => to_float(threshold)),
   }
 }
 
-fn mean(thousandths: i128, days: Size) -> F64 { F64(thousandths) / F64(days) / 1000.0 }
+fn mean(thousandths: i128, count: Size) -> F64 { F64(thousandths) / F64(count) / 1000.0 }

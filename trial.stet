@@ -2,7 +2,7 @@
 
 must not panic
 
-import time { YearMonth }
+import time { Date, YearMonth }
 import ./amounts { Quantity }
 import ./mapping { Mapping, Sample }
 import ./seasons { months_to_withhold }
@@ -11,10 +11,11 @@ import ./seasons { months_to_withhold }
 // of odd weather would decide the season.
 pub const min_days = 20
 
-pub data Day { month: YearMonth, sample: Sample }
+// A day may have several entries, such as one for each hour.
+pub data Entry { date: Date, sample: Sample }
 
-// The sums of the absolute errors on the withheld days, in thousandths.
-pub data Errors { raw: i128, corrected: i128 }
+// The sums of the absolute errors of the withheld samples, in thousandths, and how many there were.
+pub data Errors { raw: i128, corrected: i128, samples: Size }
 
 // The fields are read-only, so that `Trial.run` is the only source of a winner.
 pub type Trial {
@@ -27,21 +28,25 @@ pub type Trial {
   pub readonly winner: Mapping? = none,
 }
 
-pub fn Trial.run(quantity: Quantity, days: [Day]) -> Trial {
+pub fn Trial.run(quantity: Quantity, entries: [Entry]) -> Trial {
   proved require if quantity is :rain {
-    every day in days { day.sample.could_be_rain() }
+    every entry in entries { entry.sample.could_be_rain() }
   }
 
-  spec chosen = months_to_withhold(days.map(day => day.month))
-  spec tested = days.filter(day => chosen.has(day.month)).map(day => day.sample)
-  spec others = days.filter(day => not chosen.has(day.month)).map(day => day.sample)
+  spec chosen = months_to_withhold(entries.map(entry => entry.date.year_month()))
+  spec inside = entries.filter(entry => chosen.has(entry.date.year_month()))
+  spec outside = entries.filter(entry => not chosen.has(entry.date.year_month()))
+  spec tested = inside.map(entry => entry.sample)
+  spec others = outside.map(entry => entry.sample)
+  spec has_enough = result.learning_days >= 20 and result.withheld_days >= 20
 
   claim identical(result.withheld_months, chosen)
-  claim result.learning_days == others.size and result.withheld_days == tested.size
-  claim (result.errors is not none) == (others.size >= 20 and tested.size >= 20)
+  claim result.learning_days == count_days(outside) and result.withheld_days == count_days(inside)
+  claim (result.errors is not none) == has_enough
   claim if result.errors is some(sums) {
     sums.raw == raw_error(tested)
       and sums.corrected == corrected_error(Mapping.fit(quantity, others), tested)
+      and sums.samples == tested.size
   }
 
   // A winner was learned from the other months alone, and beat the raw forecast on these.
@@ -53,24 +58,29 @@ pub fn Trial.run(quantity: Quantity, days: [Day]) -> Trial {
 
   // With enough days, a mapping that beats the raw forecast always wins.
   claim (result.winner is not none)
-    == (others.size >= 20
-      and tested.size >= 20
-      and beats_raw(Mapping.fit(quantity, others), tested))
+    == (has_enough and beats_raw(Mapping.fit(quantity, others), tested))
 
-  withheld_months = months_to_withhold(days.map(day => day.month))
-  withheld = days.filter(day => withheld_months.has(day.month)).map(day => day.sample)
-  learning = days.filter(day => not withheld_months.has(day.month)).map(day => day.sample)
+  withheld_months = months_to_withhold(entries.map(entry => entry.date.year_month()))
+  withheld = entries.filter(entry => withheld_months.has(entry.date.year_month()))
+  learning = entries.filter(entry => not withheld_months.has(entry.date.year_month()))
   prove identical(withheld_months, chosen)
-  prove identical(withheld, tested)
-  prove identical(learning, others)
-  untested = Trial { withheld_months, learning_days: learning.size, withheld_days: withheld.size }
-  if learning.size < min_days or withheld.size < min_days { return untested }
+  prove identical(withheld, inside)
+  prove identical(learning, outside)
+  untested = Trial {
+    withheld_months,
+    learning_days: count_days(learning),
+    withheld_days: count_days(withheld),
+  }
+
+  if untested.learning_days < min_days or untested.withheld_days < min_days { return untested }
 
   // The winner isn't fitted again to the whole history, since that mapping would be untested.
-  candidate = Mapping.fit(quantity, learning)
-  errors = measure(candidate, withheld)
+  candidate = Mapping.fit(quantity, learning.map(entry => entry.sample))
+  errors = measure(candidate, withheld.map(entry => entry.sample))
   Trial { ..untested, errors, winner: if errors.corrected < errors.raw { candidate } else { none } }
 }
+
+fn count_days(entries: [Entry]) -> Size { Set.of(entries.map(entry => entry.date)).size }
 
 pub spec fn beats_raw(candidate: Mapping, samples: [Sample]) -> Bool {
   corrected_error(candidate, samples) < raw_error(samples)
@@ -94,5 +104,5 @@ fn measure(candidate: Mapping, samples: [Sample]) -> Errors {
     corrected += (candidate.at(sample.forecast) - sample.reading).abs()
   }
 
-  Errors { raw, corrected }
+  Errors { raw, corrected, samples: samples.size }
 }

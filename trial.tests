@@ -1,16 +1,16 @@
 import ./amounts { Amount }
 
 // Returns days of one month in 2024, with forecasts that are too high by `bias`.
-fn biased(month: time.Month, count: Size, bias: Int) -> List<Day> {
+fn biased(month: time.Month, count: Size, bias: Int) -> List<Entry> {
   List.filled_by(count, day => {
     forecast = Amount(5000 + 100 * day)
     sample = Sample { forecast, reading: forecast - bias }
-    Day { month: YearMonth { year: 2024, month }, sample }
+    Entry { date: Date { year: 2024, month, day: day + 1 }, sample }
   })
 }
 
 // Returns a spring whose April, which is withheld, may have a bias of its own.
-fn spring(bias: Int, april_bias: Int) -> List<Day> {
+fn spring(bias: Int, april_bias: Int) -> List<Entry> {
   biased(3, 31, bias) + biased(4, 30, april_bias) + biased(5, 31, bias)
 }
 
@@ -18,7 +18,7 @@ test "a bias that holds in the withheld month is corrected" {
   trial = Trial.run(:temperature, spring(3000, 3000))
   expect trial.withheld_months.keys() == [YearMonth { year: 2024, month: 4 }]
   expect (trial.learning_days, trial.withheld_days) == (62, 30)
-  expect trial.errors == Errors { raw: 90_000, corrected: 0 }
+  expect trial.errors == Errors { raw: 90_000, corrected: 0, samples: 30 }
   expect trial.winner?.at(1000) == -2000
 }
 
@@ -38,10 +38,11 @@ test "the withheld month teaches the mapping nothing" {
   expect Trial.run(:temperature, spring(3000, each(2000, 9000))).winner?.at(1000) == -2000
 }
 
-test "learning and testing each need 20 days" {
+test "learning and testing each need 20 days, however many entries those have" {
   learning = each(0, 19, 20)
   withheld = each(0, 19, 20)
-  trial = Trial.run(:temperature, biased(3, learning, 3000) + biased(4, withheld, 3000))
+  once = biased(3, learning, 3000) + biased(4, withheld, 3000)
+  trial = Trial.run(:temperature, each(once, once + once))
   has_enough = learning == 20 and withheld == 20
   expect (trial.errors is not none) == has_enough
   expect (trial.winner is not none) == has_enough

@@ -65,11 +65,11 @@ type Month struct {
 type Report struct {
 	Season         Season
 	Verdict        Verdict
-	LearningDays   int
+	LearningDays   int // In both counts, a date is one day however many pairs it has.
 	WithheldDays   int
 	WithheldMonths []Month // Oldest first.
 
-	// The mean absolute errors on the withheld days. With TooLittleHistory, both are left at 0.
+	// The mean absolute errors of the withheld pairs. With TooLittleHistory, both are left at 0.
 	RawError, CorrectedError float64
 
 	// A rain forecast at or below this becomes exactly zero. It's 0 unless the verdict is Applied,
