@@ -10,7 +10,7 @@ package backyard
 import "C"
 
 import (
-	_ "embed"
+	"embed"
 	"errors"
 	"fmt"
 	"runtime"
@@ -18,10 +18,11 @@ import (
 	"unsafe"
 )
 
-// Go's build cache ignores an archive in LDFLAGS. Embedding it makes Go notice a new build.
+// Go only knows of the files in lib/ if they're embedded. Otherwise its cache would miss a new
+// build, and `go mod vendor` would leave them behind. The linker drops the unused copy.
 //
-//go:embed lib/libbackyard.a
-var _ string
+//go:embed lib
+var _ embed.FS
 
 // Quantity is what a Correction is about.
 type Quantity uint8
