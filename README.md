@@ -74,6 +74,8 @@ func main() {
 - Keep the **raw** forecasts for your history, and apply a correction to them only once.
 - Leave out days on which the station wasn't working. A blocked gauge looks like dry weather, and
   a code for a missing value looks like weather too if it's in range, as a temperature of -99.9 is.
+- Look at the dry threshold after a season with little or no rain. It has no ceiling, so a storm
+  that was forecast and missed you can raise it enough to hide the next one.
 - There's nothing to save or close. Ten years of days take under a millisecond to learn, so learn
   again at startup and whenever the history grows. Goroutines may share a correction.
 
