@@ -1,4 +1,4 @@
-import ./weather { date, false_drizzle, frost_hollow, years }
+import ./weather { date, false_drizzle, frost_hollow, month_of, years }
 
 test "a frost hollow is learned in every season" {
   report = Correction.learn(:temperature, frost_hollow(each(0..5), years(2020, 2022)))
@@ -176,3 +176,18 @@ test "a refused call changes no forecast" {
 }
 
 expect applied(Correction.learn(:rain, []), [], []).is_empty()
+
+test "a station's code for a missing reading isn't learned as weather" {
+  (quantity, code) = each((Quantity.temperature, -99.9), (Quantity.rain, 999.0))
+  history = month_of(3, [(22, 5.0, 2.0), (8, 0.0, code)]) + month_of(4, [(30, 5.0, 2.0)])
+  expect Correction.learn(quantity, history) fails :bad_reading(22)
+}
+
+test "a code among new forecasts is refused, and changes none of them" {
+  history = month_of(3, [(30, 5.0, 2.0)]) + month_of(4, [(30, 5.0, 2.0)])
+  day = date(2027, 4, 1)
+  var forecasts = [5.0, -99.9]
+  expect Correction.learn(:temperature, history)
+    .apply([day, day], edit forecasts) fails :bad_forecast(1)
+  expect forecasts == [5.0, -99.9]
+}

@@ -9,6 +9,19 @@ pub fn years(first: time.Year, last: time.Year) -> List<Date> {
   date(first, 1, 1).through(date(last, 12, 31))
 }
 
+// Returns one pair a day from the 1st of a month in 2026. Each run is a number of days, with their
+// forecast and their reading.
+pub fn month_of(month: time.Month, runs: [(Size, F64, F64)]) -> List<Pair> {
+  var pairs = List<Pair>()
+  for (days, forecast, reading) in runs {
+    for _ in 0..days {
+      pairs.push(Pair { date: date(2026, month, pairs.size + 1), forecast, reading })
+    }
+  }
+
+  pairs
+}
+
 // Overnight lows in °C. Cold air pools in the hollow, so the colder the night, the worse the
 // forecast.
 pub fn frost_hollow(seed: Int, dates: [Date]) -> List<Pair> {
