@@ -18,15 +18,15 @@ pub type Amount = Int where -2_000_000 <= it <= 2_000_000
 
 // These claims give the limits as NOTES.md does, so that a slip in the table is noticed.
 pub fn Quantity.accepts_forecast(self, value: F64) -> Bool {
-  claim if self is :temperature { result == (-200.0 <= value <= 200.0) }
-  claim if self is :rain { result == (-1.0 <= value <= 2000.0) }
+  claim if self is :temperature { result == (-95.0 <= value <= 200.0) }
+  claim if self is :rain { result == (-1.0 <= value <= 900.0) }
 
   @lowest_forecast <= value <= @highest
 }
 
 pub fn Quantity.accepts_reading(self, value: F64) -> Bool {
-  claim if self is :temperature { result == (-200.0 <= value <= 200.0) }
-  claim if self is :rain { result == (0.0 <= value <= 2000.0) }
+  claim if self is :temperature { result == (-95.0 <= value <= 200.0) }
+  claim if self is :rain { result == (0.0 <= value <= 900.0) }
 
   @lowest_reading <= value <= @highest
 }

@@ -22,10 +22,10 @@ test "-99 isn't taken for a dry day" {
 
 test "a forecast is accepted at each limit, and refused just past it" {
   (quantity, limit, outward) = each(
-    (Quantity.temperature, -200.0, -9999.0),
+    (Quantity.temperature, -95.0, -9999.0),
     (Quantity.temperature, 200.0, 9999.0),
     (Quantity.rain, -1.0, -9999.0),
-    (Quantity.rain, 2000.0, 9999.0),
+    (Quantity.rain, 900.0, 9999.0),
   )
 
   expect quantity.accepts_forecast(limit)
@@ -34,19 +34,21 @@ test "a forecast is accepted at each limit, and refused just past it" {
 
 test "a reading is accepted at each limit, and refused just past it" {
   (quantity, limit, outward) = each(
-    (Quantity.temperature, -200.0, -9999.0),
+    (Quantity.temperature, -95.0, -9999.0),
     (Quantity.temperature, 200.0, 9999.0),
     (Quantity.rain, 0.0, -9999.0),
-    (Quantity.rain, 2000.0, 9999.0),
+    (Quantity.rain, 900.0, 9999.0),
   )
 
   expect quantity.accepts_reading(limit)
   expect not quantity.accepts_reading(limit.nextafter(outward))
 }
 
-test "the world's records are accepted" {
-  expect Quantity.temperature.accepts_reading(each(-128.6, 134.1))
-  expect Quantity.rain.accepts_reading(each(0.0, 1825.0))
+test "the world's records are accepted, except the coldest in °F and the wettest in mm" {
+  expect Quantity.temperature.accepts_reading(each(-89.2, 56.7, 134.1))
+  expect Quantity.rain.accepts_reading(each(0.0, 71.9))
+  expect not Quantity.temperature.accepts_reading(-128.6)
+  expect not Quantity.rain.accepts_reading(1825.0)
 }
 
 test "a model's rain may be a little below zero, but a gauge's may not" {

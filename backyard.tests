@@ -115,10 +115,10 @@ test "two mild days of hourly pairs don't hide the spring's frosts" {
 
 test "the furthest accepted values are corrected exactly" {
   (quantity, forecast, reading, next, expected) = each(
-    (Quantity.temperature, -200.0, 200.0, 200.0, 600.0),
-    (Quantity.temperature, 200.0, -200.0, -200.0, -600.0),
-    (Quantity.rain, 0.001, 2000.0, 2000.0, 3999.999),
-    (Quantity.rain, 2000.0, 0.0, 2000.0, 0.0),
+    (Quantity.temperature, -95.0, 200.0, 200.0, 495.0),
+    (Quantity.temperature, 200.0, -95.0, -95.0, -390.0),
+    (Quantity.rain, 0.001, 900.0, 900.0, 1799.999),
+    (Quantity.rain, 900.0, 0.0, 900.0, 0.0),
   )
 
   history = years(9999, 9999).map(day => Pair { date: day, forecast, reading })
@@ -190,4 +190,32 @@ test "a code among new forecasts is refused, and changes none of them" {
   expect Correction.learn(:temperature, history)
     .apply([day, day], edit forecasts) fails :bad_forecast(1)
   expect forecasts == [5.0, -99.9]
+}
+
+// Expects that a value is refused as a reading, as a past forecast and as a new one.
+fn expect_refused(quantity: Quantity, value: F64) {
+  good = Pair { date: date(2026, 3, 1), forecast: 5.0, reading: 2.0 }
+  expect Correction.learn(quantity, [good, Pair { ..good, reading: value }]) fails :bad_reading(1)
+  expect Correction.learn(quantity, [good, Pair { ..good, forecast: value }]) fails :bad_forecast(1)
+  correction = Correction.learn(quantity, [good])
+  expect applied(correction, [good.date, good.date], [5.0, value]) fails :bad_forecast(1)
+}
+
+test "a value at its limit is accepted everywhere, and a thousandth more is refused" {
+  (quantity, limit, beyond) = each(
+    (Quantity.temperature, -95.0, -95.001),
+    (Quantity.temperature, 200.0, 200.001),
+    (Quantity.rain, 900.0, 900.001),
+  )
+
+  day = date(2026, 3, 1)
+  correction = Correction.learn(quantity, [Pair { date: day, forecast: limit, reading: limit }])
+  expect applied(correction, [day], [limit]) == [limit]
+  expect_refused(quantity, beyond)
+}
+
+test "a code of all nines is refused everywhere, from -99 down and from 999 up" {
+  nines = each(-99.0, -999.0, -9999.0, -99_999.0, 999.0, 9999.0, 99_999.0)
+  decimals = each(0.0, 0.9, 0.99)
+  expect_refused(each(Quantity.all), if nines < 0.0 { nines - decimals } else { nines + decimals })
 }
