@@ -72,8 +72,12 @@ func main() {
 - `Reports` gives each season's verdict, withheld months, errors and dry threshold. A season needs
   about two months of history before it can be corrected.
 - Keep the **raw** forecasts for your history, and apply a correction to them only once.
-- Leave out days on which the station wasn't working. A blocked gauge looks like dry weather, and
-  a code for a missing value looks like weather too if it's in range, as a temperature of -99.9 is.
+- A temperature has to be from -95 to 200, and rain at most 900, as a reading, a past forecast or a
+  new one. So codes for a missing value such as -99.9 and 999 are refused, and the error gives the
+  index. Corrected results have no such limit.
+- Your daemon must leave out any code that's inside those limits, such as 99.9, since it can't be
+  told from weather. Leave out the other days on which the station wasn't working too. A blocked
+  gauge looks like dry weather.
 - Look at the dry threshold after a season with little or no rain. It has no ceiling, so a storm
   that was forecast and missed you can raise it enough to hide the next one.
 - There's nothing to save or close. Ten years of days take under a millisecond to learn, so learn

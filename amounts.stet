@@ -3,11 +3,12 @@
 // Callers use floats. The library uses whole thousandths, so that interpolation and the comparison
 // of errors are exact, and don't depend on the order of the history.
 
-// No weather on record is outside these ranges in °C, °F, millimeters or inches, but some common
-// codes for a missing value are, such as -999 and 9999. A model's rain can be a little below zero.
+// These ranges leave out the common codes for a missing value, such as -99.9 and 999. In °C, °F,
+// millimeters or inches, they only lose Antarctica's coldest nights and the wettest days on record.
+// A model's rain can be a little below zero.
 pub table Quantity | lowest_forecast: F64 | lowest_reading: F64 | highest: F64 {
-  temperature      | -200.0               | -200.0              | 200.0
-  rain             | -1.0                 | 0.0                 | 2000.0
+  temperature      | -95.0                | -95.0               | 200.0
+  rain             | -1.0                 | 0.0                 | 900.0
 }
 
 // A value of either quantity, in the caller's unit.

@@ -82,7 +82,7 @@ fn odd_history(quantity: Quantity, seed: Int) -> List<Pair> {
   for day in rng.sample(years(2022, 2023), rng.below(730)) {
     forecast = F64(rng.below(levels)) / 2.0
     reading = forecast + F64(bias + rng.below(noise) - noise / 2) / 4.0
-    lowest = if quantity is :rain { 0.0 } else { -99.0 }
+    lowest = if quantity is :rain { 0.0 } else { -95.0 }
     history.push(Pair { date: day, forecast, reading: max(reading, lowest) })
   }
 

@@ -138,6 +138,18 @@ func TestBadHistoryIsRefused(t *testing.T) {
 	}
 }
 
+func TestACodeForAMissingReadingIsRefused(t *testing.T) {
+	for quantity, code := range map[backyard.Quantity]float64{
+		backyard.Temperature: -99.9,
+		backyard.Rain:        999,
+	} {
+		pairs := history(60, drizzle)
+		pairs[22].Reading = code
+		_, err := backyard.Learn(quantity, pairs)
+		expectValueError(t, err, "reading", 22)
+	}
+}
+
 func TestValuesReachTheLibraryExactly(t *testing.T) {
 	day, tooHot := date(2027, 4, 1), math.Nextafter(200, 999)
 	lows := learn(t, backyard.Temperature, []backyard.Pair{{Date: day, Forecast: 200, Reading: 200}})
