@@ -219,3 +219,28 @@ test "a code of all nines is refused everywhere, from -99 down and from 999 up" 
   decimals = each(0.0, 0.9, 0.99)
   expect_refused(each(Quantity.all), if nines < 0.0 { nines - decimals } else { nines + decimals })
 }
+
+fn in_july(correction: Correction, forecasts: [F64]) -> List<F64> {
+  applied(correction, List.filled(forecasts.size, date(2027, 7, 1)), forecasts)
+}
+
+test "one storm that missed doesn't hide the next, however many pairs it has" {
+  june = month_of(6, [
+    (25, 0.2, 0.0),
+    (1, 0.6, 0.0),
+    (1, 1.0, 0.0),
+    (1, 2.0, 0.0),
+    (1, 3.0, 0.0),
+    (1, 25.0, 0.0),
+  ])
+  repeats = List.filled(each(0, 6), Pair { date: date(2026, 6, 30), forecast: 25.0, reading: 0.0 })
+  correction = Correction.learn(:rain, june + repeats + month_of(7, [(30, 0.2, 0.0)]))
+  expect in_july(correction, [0.6, 1.0, 20.0, 25.0, 30.0]) == [0.0, 1.0, 20.0, 25.0, 30.0]
+}
+
+test "the amounts of rain are only corrected from five wet days or more" {
+  (wet_days, expected) = each((4, [0.0, 0.5, 10.0]), (5, [0.0, 0.052, 5.0]))
+  runs: List<(Size, F64, F64)> = [(30 - wet_days, 0.4, 0.0), (wet_days, 10.0, 5.0)]
+  correction = Correction.learn(:rain, month_of(6, runs) + month_of(7, runs))
+  expect in_july(correction, [0.4, 0.5, 10.0]) == expected
+}
