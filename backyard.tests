@@ -244,3 +244,29 @@ test "the amounts of rain are only corrected from five wet days or more" {
   correction = Correction.learn(:rain, month_of(6, runs) + month_of(7, runs))
   expect in_july(correction, [0.4, 0.5, 10.0]) == expected
 }
+
+// A forecast of over 1 mm for a day in June, in tenths, and how many pairs repeat it.
+data MissedStorm {
+  day: Int where 1 <= it <= 30,
+  tenths: Int where 11 <= it <= 9000,
+  pairs: Int where 1 <= it <= 24,
+}
+
+type FewStorms = List<MissedStorm> where it.size <= 4
+
+test "up to four storms that missed leave the drizzle dry, and other rain alone" (
+  storms: FewStorms,
+) {
+  missed = storms.flat_map(storm => {
+    List.filled(storm.pairs, Pair {
+      date: date(2026, 6, storm.day),
+      forecast: F64(storm.tenths) / 10.0,
+      reading: 0.0,
+    })
+  })
+
+  drizzle = month_of(6, [(30, 1.0, 0.0)]) + month_of(7, [(30, 1.0, 0.0)])
+  correction = Correction.learn(:rain, missed + drizzle)
+  expect correction.report(:jun_to_aug).dry_threshold == 1.0
+  expect in_july(correction, [1.0, 1.001, 25.0, 900.0]) == [0.0, 1.001, 25.0, 900.0]
+}

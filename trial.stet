@@ -3,7 +3,7 @@
 must not panic
 
 import time { Date, YearMonth }
-import ./amounts { Quantity }
+import ./amounts { Amount, Quantity }
 import ./mapping { Mapping, Sample }
 import ./seasons { months_to_withhold }
 
@@ -60,6 +60,17 @@ pub fn Trial.run(quantity: Quantity, entries: [Entry]) -> Trial {
   claim (result.winner is not none)
     == (has_enough and beats_raw(Mapping.fit(quantity, others), tested))
 
+  // Four storms that missed never hide the next. They can't raise the threshold to their own
+  // height, and if they're all that's above it, they don't change any amount.
+  claim if result.winner is some(winner) and winner.dry_threshold is some(threshold) {
+    days_reaching(outside, threshold) >= 5
+  }
+
+  claim if result.winner is some(winner) and winner.dry_threshold is some(threshold) {
+    days_reaching(outside, threshold + 1) >= 5
+      or every forecast: Amount { forecast <= threshold or winner.at(forecast) == forecast }
+  }
+
   withheld_months = months_to_withhold(entries.map(entry => entry.date.year_month()))
   withheld = entries.filter(entry => withheld_months.has(entry.date.year_month()))
   learning = entries.filter(entry => not withheld_months.has(entry.date.year_month()))
@@ -81,6 +92,12 @@ pub fn Trial.run(quantity: Quantity, entries: [Entry]) -> Trial {
 }
 
 fn count_days(entries: [Entry]) -> Size { Set.of(entries.map(entry => entry.date)).size }
+
+// Counts the dates that have a forecast of at least this amount.
+spec fn days_reaching(entries: [Entry], amount: Int) -> Int {
+  SpecSet.of(entries.filter(entry => entry.sample.forecast >= amount).map(entry => entry.date))
+    .size()
+}
 
 pub spec fn beats_raw(candidate: Mapping, samples: [Sample]) -> Bool {
   corrected_error(candidate, samples) < raw_error(samples)
