@@ -5,17 +5,21 @@
   part of the correction, so that season has none, and its drizzle stays as it was forecast. That
   happens when wet days' amounts are erratic, even though the threshold alone would have won. The
   alternative is to test the threshold alone when the whole correction loses.
-- **Should the dry threshold have a ceiling?** It has none. If a season's learning days were all
-  dry, it's their highest forecast. So after one 25 mm storm that missed the garden, forecasts of
-  up to 25 mm become zero, and 30 becomes 5. The alternative is a ceiling that the daemon gives.
+- **Is a forecast that's a hair above the dry threshold dry?** Yes, if it rounds to the threshold,
+  as 0.4004 does to 0.4. Forecasts are rounded to thousandths before they're compared, with the
+  threshold alone too, and the fifth highest is of rounded forecasts. The alternative is to compare
+  them unrounded, but then drizzle of 0.4 that came through a float32 would stay.
 
 ## Rules that must always hold
-1. My forecast is only changed by a correction that beat the raw forecast on withheld months.
+1. My forecast is only changed by a correction that beat the raw forecast on withheld months. That
+   goes for the threshold alone too.
 2. The months that test a correction played no part in learning it.
 3. For the same date, a higher forecast never gives me a lower result.
 4. Rain is never negative.
-5. A day that's forecast below the dry threshold becomes exactly zero.
-6. A call that's refused leaves all of my forecasts as they were.
+5. A forecast at or below the reported dry threshold becomes exactly zero.
+6. The reported dry threshold is never above the fifth highest forecast of the season's learning
+   dates. Each date counts once, at its highest, and equal dates each take a place.
+7. A call that's refused leaves all of my forecasts as they were.
 
 ## Other rules
 - The seasons are December to February, March to May, June to August and September to November.
@@ -26,7 +30,12 @@
 - To "beat" the raw forecast is to have a strictly smaller mean absolute error on the season's
   withheld months. A tie loses, and there's no margin, so a narrow win may be luck.
 - A date may have several pairs, such as one for each hour. It counts once toward the 20 days and
-  in a report's numbers of days. In the curve, the dry threshold and the errors, every pair counts.
+  in a report's numbers of days. In the curve, the learned threshold and the errors, every pair
+  counts.
+- The whole correction of rain is only tried if at least five learning dates have a forecast above
+  the learned threshold. Otherwise the threshold alone is tried, at the learned one or the fifth
+  highest forecast, whichever is lower.
+- With the threshold alone, a forecast above it keeps its amount, to the nearest thousandth.
 - A day is dry only if its reading is zero. A rain forecast of zero always stays zero.
 - A rain forecast from -1 to 0 counts as zero, and comes out as zero even in a season that isn't
   corrected.

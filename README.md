@@ -78,8 +78,9 @@ func main() {
 - Your daemon must leave out any code that's inside those limits, such as 99.9, since it can't be
   told from weather. Leave out the other days on which the station wasn't working too. A blocked
   gauge looks like dry weather.
-- Look at the dry threshold after a season with little or no rain. It has no ceiling, so a storm
-  that was forecast and missed you can raise it enough to hide the next one.
+- Look at the dry threshold after a season with little or no rain. It's never above the fifth
+  highest forecast of the dates that it was learned from, so five storms that all missed you can
+  still raise it enough to hide the next one.
 - There's nothing to save or close. Ten years of days take under a millisecond to learn, so learn
   again at startup and whenever the history grows. Goroutines may share a correction.
 

@@ -12,12 +12,26 @@ pub data Sample { forecast: Amount, reading: Amount }
 
 pub spec fn Sample.could_be_rain(self) -> Bool { @forecast >= 0 and @reading >= 0 }
 
-// Only rain has a dry threshold. A forecast that's at or below it means a dry day.
-pub type Mapping { pub readonly dry_threshold: Amount?, curve: Curve }
-  claim if @dry_threshold is some(threshold) {
-    threshold >= 0 and @curve.knots[0] == Knot { forecast: threshold, reading: 0 }
+// Only rain has a dry threshold. A forecast that's at or below it means a dry day. Rain may have
+// the threshold alone, with no curve, and then a higher forecast keeps its amount.
+pub type Mapping { pub readonly dry_threshold: Amount?, curve: Curve? }
+  claim @dry_threshold is not none or @curve is not none
+  claim if @dry_threshold is some(threshold) { threshold >= 0 }
+  claim if @dry_threshold is some(threshold) and @curve is some(line) {
+    line.knots[0] == Knot { forecast: threshold, reading: 0 }
   }
 
+pub fn Mapping.threshold_only(threshold: Amount) -> Mapping {
+  proved require threshold >= 0
+
+  claim result.dry_threshold == threshold and result.is_threshold_only()
+
+  Mapping { dry_threshold: threshold, curve: none }
+}
+
+pub fn Mapping.is_threshold_only(self) -> Bool { @curve is none }
+
+// Returns the whole correction, which has a curve.
 pub fn Mapping.fit(quantity: Quantity, samples: [Sample]) -> Mapping {
   proved require samples.size > 0
   proved require if quantity is :rain {
@@ -28,13 +42,14 @@ pub fn Mapping.fit(quantity: Quantity, samples: [Sample]) -> Mapping {
   spec ranked_readings = samples.map(sample => sample.reading).sorted()
 
   claim if quantity is :temperature {
-    is_fitted(result.curve.knots, ranked_forecasts, ranked_readings)
+    result.curve is some(line) and is_fitted(line.knots, ranked_forecasts, ranked_readings)
   }
 
   claim if quantity is :rain {
     is_fitted_to_wet_days(result, ranked_forecasts, ranked_readings)
   }
 
+  claim not result.is_threshold_only()
   claim (result.dry_threshold is not none) == (quantity is :rain)
   claim if result.dry_threshold is some(threshold) {
     is_best_threshold(
@@ -84,8 +99,9 @@ fn fit_rain(forecasts: [Amount], readings: [Amount]) -> Mapping {
 // Says that after its knot at the threshold, the curve is fitted to all of the ranks above that.
 spec fn is_fitted_to_wet_days(mapping: Mapping, forecasts: [Amount], readings: [Amount]) -> Bool {
   threshold = mapping.dry_threshold else return false
+  line = mapping.curve else return false
   dry = count_up_to(forecasts, threshold)
-  dry <= readings.size and is_fitted(mapping.curve.knots[1..], forecasts[dry..], readings[dry..])
+  dry <= readings.size and is_fitted(line.knots[1..], forecasts[dry..], readings[dry..])
 }
 
 // Returns the threshold that makes as many forecasts dry as the station had dry days, or as near to
@@ -135,13 +151,13 @@ pub fn Mapping.at(self, forecast: Amount) -> Int {
     result >= 0 and (forecast > threshold or result == 0)
   }
 
-  claim if @dry_threshold is none { result == @curve.at(forecast) }
-  claim if @dry_threshold is some(threshold) and forecast > threshold {
-    result == @curve.at(forecast)
+  claim if @dry_threshold is none or @dry_threshold is some(threshold) and forecast > threshold {
+    result == if @curve is some(line) { line.at(forecast) } else { forecast }
   }
 
   if @dry_threshold is some(threshold) and forecast <= threshold { return 0 }
-  @curve.at(forecast)
+  line = @curve else return forecast
+  line.at(forecast)
 }
 
 pub proof fn mapping_never_falls(mapping: Mapping, low: Amount, high: Amount) {
@@ -150,5 +166,5 @@ pub proof fn mapping_never_falls(mapping: Mapping, low: Amount, high: Amount) {
   claim mapping.at(low) <= mapping.at(high)
 
   // The curve never falls, and for rain it starts from zero at the threshold.
-  curve.curve_never_falls(mapping.curve, low, high)
+  if mapping.curve is some(line) { curve.curve_never_falls(line, low, high) }
 }

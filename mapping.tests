@@ -63,3 +63,8 @@ test "no threshold matches the number of dry days better" (days: List<(Drizzle, 
     expect miss <= (samples.count(sample => sample.forecast <= other) - dry_days).abs()
   }
 }
+
+test "the threshold alone dries what's at or below it, and keeps the rest" {
+  mapping = Mapping.threshold_only(400)
+  expect [0, 400, 401, 900_000].map(forecast => mapping.at(forecast)) == [0, 0, 401, 900_000]
+}

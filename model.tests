@@ -1,6 +1,7 @@
 // Compares the library with a slow, plain version in floats that shares none of its logic, on
 // histories that are short, gappy, unsorted and full of ties and repeated dates.
 import random
+import time
 import ./amounts { Quantity }
 import ./backyard { Correction, Pair }
 import ./seasons { Season }
@@ -40,10 +41,37 @@ fn plain_fit(quantity: Quantity, pairs: [Pair]) -> List<Point> {
   [Point { x: threshold, y: 0.0 }] + plain_points(forecasts[dry..], readings[dry..])
 }
 
-fn plain_correct(quantity: Quantity, points: [Point], x: F64) -> F64 {
+// With the threshold alone, that's the only point.
+type Fit { points: List<Point>, is_threshold_only: Bool = false }
+
+// Returns the highest forecast of each date, highest first.
+fn plain_highs(pairs: [Pair]) -> List<F64> {
+  var dates = List<time.Date>(), highs = List<F64>()
+  for pair in pairs.sorted_by(pair => -pair.forecast) {
+    if dates.has(pair.date) { continue }
+    dates.push(pair.date)
+    highs.push(pair.forecast)
+  }
+
+  highs
+}
+
+fn plain_candidate(quantity: Quantity, pairs: [Pair]) -> Fit {
+  whole = Fit { points: plain_fit(quantity, pairs) }
+  if quantity is :temperature { return whole }
+
+  (learned, highs) = (whole.points[0].x, plain_highs(pairs))
+  alone = Fit { points: [Point { x: min(learned, highs[4]), y: 0.0 }], is_threshold_only: true }
+  if highs.count(high => high > learned) >= 5 { whole } else { alone }
+}
+
+fn plain_correct(quantity: Quantity, fit: Fit, x: F64) -> F64 {
+  points = fit.points
   if x <= points[0].x {
     return if quantity is :rain { 0.0 } else { x - points[0].x + points[0].y }
   }
+
+  if fit.is_threshold_only { return x }
 
   for i in 1..points.size {
     (a, b) = (points[i - 1], points[i])
@@ -142,20 +170,20 @@ test "the library agrees with the plain version" {
     if report.verdict is not :applied { expect results == probes.map(x => plain_raw(quantity, x)) }
     if report.verdict is :too_little_history { continue }
 
-    points = plain_fit(quantity, learning)
+    fit = plain_candidate(quantity, learning)
     pairs = F64(withheld.size)
     raw = withheld.sum(it => (it.forecast - it.reading).abs()) / pairs
     corrected =
-      withheld.sum(it => (plain_correct(quantity, points, it.forecast) - it.reading).abs()) / pairs
+      withheld.sum(it => (plain_correct(quantity, fit, it.forecast) - it.reading).abs()) / pairs
     expect is_close(report.raw_error, raw) and is_close(report.corrected_error, corrected)
     if (corrected - raw).abs() > tolerance {
       expect (report.verdict is :applied) == (corrected < raw)
     }
 
     if report.verdict is :applied {
-      expect report.dry_threshold == if quantity is :rain { points[0].x } else { none }
+      expect report.dry_threshold == if quantity is :rain { fit.points[0].x } else { none }
       for at, x in probes {
-        expected = plain_correct(quantity, points, x)
+        expected = plain_correct(quantity, fit, x)
         expect is_close(results[at], expected) and results[at] <= expected + 1e-9
       }
     }

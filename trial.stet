@@ -11,6 +11,10 @@ import ./seasons { months_to_withhold }
 // of odd weather would decide the season.
 pub const min_days = 20
 
+// A dry threshold needs this many dates at or above it, and a curve of rain this many above that.
+// With fewer, one storm that missed the garden could hide the next.
+const min_rainy_days = 5
+
 // A day may have several entries, such as one for each hour.
 pub data Entry { date: Date, sample: Sample }
 
@@ -37,7 +41,6 @@ pub fn Trial.run(quantity: Quantity, entries: [Entry]) -> Trial {
   spec inside = entries.filter(entry => chosen.has(entry.date.year_month()))
   spec outside = entries.filter(entry => not chosen.has(entry.date.year_month()))
   spec tested = inside.map(entry => entry.sample)
-  spec others = outside.map(entry => entry.sample)
   spec has_enough = result.learning_days >= 20 and result.withheld_days >= 20
 
   claim identical(result.withheld_months, chosen)
@@ -45,20 +48,20 @@ pub fn Trial.run(quantity: Quantity, entries: [Entry]) -> Trial {
   claim (result.errors is not none) == has_enough
   claim if result.errors is some(sums) {
     sums.raw == raw_error(tested)
-      and sums.corrected == corrected_error(Mapping.fit(quantity, others), tested)
+      and sums.corrected == corrected_error(candidate_for(quantity, outside), tested)
       and sums.samples == tested.size
   }
 
   // A winner was learned from the other months alone, and beat the raw forecast on these.
   claim if result.winner is some(winner) {
-    identical(winner, Mapping.fit(quantity, others))
+    identical(winner, candidate_for(quantity, outside))
       and beats_raw(winner, tested)
       and (winner.dry_threshold is not none) == (quantity is :rain)
   }
 
   // With enough days, a mapping that beats the raw forecast always wins.
   claim (result.winner is not none)
-    == (has_enough and beats_raw(Mapping.fit(quantity, others), tested))
+    == (has_enough and beats_raw(candidate_for(quantity, outside), tested))
 
   // Four storms that missed never hide the next. They can't raise the threshold to their own
   // height, and if they're all that's above it, they don't change any amount.
@@ -86,9 +89,37 @@ pub fn Trial.run(quantity: Quantity, entries: [Entry]) -> Trial {
   if untested.learning_days < min_days or untested.withheld_days < min_days { return untested }
 
   // The winner isn't fitted again to the whole history, since that mapping would be untested.
-  candidate = Mapping.fit(quantity, learning.map(entry => entry.sample))
+  candidate = candidate_for(quantity, learning)
   errors = measure(candidate, withheld.map(entry => entry.sample))
   Trial { ..untested, errors, winner: if errors.corrected < errors.raw { candidate } else { none } }
+}
+
+// Returns the mapping to test, which is the threshold alone if too few dates are above it.
+fn candidate_for(quantity: Quantity, learning: [Entry]) -> Mapping {
+  proved require count_days(learning) >= min_days
+  proved require if quantity is :rain {
+    every entry in learning { entry.sample.could_be_rain() }
+  }
+
+  whole = Mapping.fit(quantity, learning.map(entry => entry.sample))
+  learned = whole.dry_threshold else return whole
+  ceiling = threshold_ceiling(learning)
+  if learned < ceiling { whole } else { Mapping.threshold_only(ceiling) }
+}
+
+// Returns the fifth highest forecast. Each date counts once, at the highest of its own.
+fn threshold_ceiling(entries: [Entry]) -> Amount {
+  proved require count_days(entries) >= min_rainy_days
+
+  claim every amount: Int { (days_reaching(entries, amount) >= 5) == (amount <= result) }
+
+  var highs = Map<Date, Amount>()
+  for entry in entries {
+    edit high = highs.get_or_insert(entry.date, entry.sample.forecast)
+    high = max(high, entry.sample.forecast)
+  }
+
+  highs.values().sorted()[highs.size - min_rainy_days]
 }
 
 fn count_days(entries: [Entry]) -> Size { Set.of(entries.map(entry => entry.date)).size }

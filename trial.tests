@@ -1,5 +1,3 @@
-import ./amounts { Amount }
-
 // Returns days of one month in 2024, with forecasts that are too high by `bias`.
 fn biased(month: time.Month, count: Size, bias: Int) -> List<Entry> {
   List.filled_by(count, day => {
@@ -46,4 +44,24 @@ test "learning and testing each need 20 days, however many entries those have" {
   has_enough = learning == 20 and withheld == 20
   expect (trial.errors is not none) == has_enough
   expect (trial.winner is not none) == has_enough
+}
+
+test "the ceiling counts each date once at its highest forecast, and equal dates separately" {
+  days: List<(time.Day, Amount)> = [
+    (1, 2),
+    (2, 9),
+    (1, 9),
+    (3, 7),
+    (2, 8),
+    (4, 7),
+    (5, 3),
+    (6, 1),
+    (5, 4),
+    (1, 0),
+  ]
+  entries = days.map(((day, forecast)) => {
+    Entry { date: Date { year: 2024, month: 6, day }, sample: Sample { forecast, reading: 0 } }
+  })
+
+  expect threshold_ceiling(each(entries, entries.reversed())) == 4
 }
