@@ -156,6 +156,9 @@ pub data Report {
 
   // Where a correction of rain is applied, a forecast at or below this becomes exactly zero.
   dry_threshold: F64?,
+
+  // Says that only the threshold is applied, so that a higher forecast keeps its amount.
+  is_threshold_only: Bool,
 }
 
 // Says whether a season's forecasts are corrected, and why.
@@ -164,6 +167,7 @@ export fn Correction.report(self, season: Season) -> Report {
 
   claim (result.verdict is :applied) == (own.winner is not none)
   claim (result.verdict is :no_better) == (own.winner is none and own.errors is not none)
+  claim result.is_threshold_only == (own.winner is some(winner) and winner.is_threshold_only())
   claim result.learning_days == own.learning_days and result.withheld_days == own.withheld_days
   claim result.withheld_months == own.withheld_months.keys()
   claim if own.errors is some(sums) {
@@ -195,6 +199,7 @@ export fn Correction.report(self, season: Season) -> Report {
     raw_error: tried.errors.map(errors => mean(errors.raw, errors.samples)),
     corrected_error: tried.errors.map(errors => mean(errors.corrected, errors.samples)),
     dry_threshold: (tried.winner?.dry_threshold).map(threshold => to_float(threshold)),
+    is_threshold_only: tried.winner is some(winner) and winner.is_threshold_only(),
   }
 }
 

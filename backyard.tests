@@ -28,6 +28,7 @@ test "a report says what was withheld, and how the test went" {
     raw_error: 2.5,
     corrected_error: 0.0,
     dry_threshold: none,
+    is_threshold_only: false,
   }
 }
 
@@ -46,6 +47,7 @@ test "a report on a correction that lost gives its errors, and no threshold" {
     raw_error: 0.5,
     corrected_error: 1.5,
     dry_threshold: none,
+    is_threshold_only: false,
   }
 
   expect applied(correction, [date(2024, 3, 1)], [0.0001]) == [0.0001]
@@ -236,6 +238,16 @@ test "one storm that missed doesn't hide the next, however many pairs it has" {
   repeats = List.filled(each(0, 6), Pair { date: date(2026, 6, 30), forecast: 25.0, reading: 0.0 })
   correction = Correction.learn(:rain, june + repeats + month_of(7, [(30, 0.2, 0.0)]))
   expect in_july(correction, [0.6, 1.0, 20.0, 25.0, 30.0]) == [0.0, 1.0, 20.0, 25.0, 30.0]
+  expect correction.report(:jun_to_aug) == Report {
+    verdict: :applied,
+    learning_days: 30,
+    withheld_days: 30,
+    withheld_months: [YearMonth { year: 2026, month: 7 }],
+    raw_error: 0.2,
+    corrected_error: 0.0,
+    dry_threshold: 0.6,
+    is_threshold_only: true,
+  }
 }
 
 test "the amounts of rain are only corrected from five wet days or more" {
@@ -243,6 +255,14 @@ test "the amounts of rain are only corrected from five wet days or more" {
   runs: List<(Size, F64, F64)> = [(30 - wet_days, 0.4, 0.0), (wet_days, 10.0, 5.0)]
   correction = Correction.learn(:rain, month_of(6, runs) + month_of(7, runs))
   expect in_july(correction, [0.4, 0.5, 10.0]) == expected
+  report = correction.report(:jun_to_aug)
+  expect report.dry_threshold == 0.4 and report.is_threshold_only == (wet_days == 4)
+}
+
+test "the threshold alone works in thousandths" {
+  correction =
+    Correction.learn(:rain, month_of(6, [(30, 0.4, 0.0)]) + month_of(7, [(30, 0.4, 0.0)]))
+  expect in_july(correction, [F64(F32(0.4)), 0.4004, 0.4006, 12.3456]) == [0.0, 0.0, 0.401, 12.346]
 }
 
 // A forecast of over 1 mm for a day in June, in tenths, and how many pairs repeat it.

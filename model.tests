@@ -180,6 +180,7 @@ test "the library agrees with the plain version" {
       expect (report.verdict is :applied) == (corrected < raw)
     }
 
+    expect report.is_threshold_only == (report.verdict is :applied and fit.is_threshold_only)
     if report.verdict is :applied {
       expect report.dry_threshold == if quantity is :rain { fit.points[0].x } else { none }
       for at, x in probes {

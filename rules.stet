@@ -66,3 +66,19 @@ pub proof fn a_dry_day_is_exactly_zero(correction: Correction, date: Date, forec
     amounts.at_most_amount(raw, limit)
   }
 }
+
+pub proof fn the_threshold_alone_keeps_amounts(
+  correction: Correction,
+  date: Date,
+  forecast: Value,
+) {
+  spec report = correction.report(Season.of(date))
+  spec rounded = to_float(to_amount(forecast))
+
+  require report.is_threshold_only
+
+  claim correction.quantity is :rain and report.verdict is :applied
+  claim if report.dry_threshold is some(threshold) and rounded > threshold {
+    identical(correction.corrected(date, forecast), rounded)
+  }
+}

@@ -75,6 +75,10 @@ type Report struct {
 	// A rain forecast at or below this becomes exactly zero. It's 0 unless the verdict is Applied,
 	// and means nothing for a temperature.
 	DryThreshold float64
+
+	// Only the dry threshold is applied, so a higher forecast keeps its amount, to the nearest
+	// thousandth. It's false for a temperature, and unless the verdict is Applied.
+	ThresholdOnly bool
 }
 
 // Reports returns a report for each season, in the order of their constants.
@@ -113,6 +117,7 @@ func toReport(season Season, from *C.backyard_Report) Report {
 		RawError:       valueOrZero(from.raw_error),
 		CorrectedError: valueOrZero(from.corrected_error),
 		DryThreshold:   valueOrZero(from.dry_threshold),
+		ThresholdOnly:  bool(from.is_threshold_only),
 	}
 }
 

@@ -45,6 +45,29 @@ func TestEachSeasonIsReported(t *testing.T) {
 	}
 }
 
+func TestTheThresholdAloneIsReported(t *testing.T) {
+	// January and February have no rain at all, and one storm that missed.
+	pairs := history(59, func(time.Time, float64) float64 { return 0 })
+	for i := range pairs {
+		pairs[i].Forecast = 0.2
+	}
+	pairs[10].Forecast = 25
+	rain := learn(t, backyard.Rain, pairs)
+	want := backyard.Report{
+		Season: backyard.DecToFeb, Verdict: backyard.Applied,
+		LearningDays: 31, WithheldDays: 28,
+		WithheldMonths: []backyard.Month{{Year: 2022, Month: time.February}},
+		RawError:       0.2, DryThreshold: 0.2, ThresholdOnly: true,
+	}
+
+	got, err := rain.Reports()
+	if err != nil || !reflect.DeepEqual(got[0], want) {
+		t.Errorf("got %+v and error %v, want %+v first", got, err, want)
+	}
+	day := date(2027, 1, 1)
+	expectApplied(t, rain, []time.Time{day, day}, []float64{0.2, 20}, []float64{0, 20})
+}
+
 func TestThereAreNoReportsWithoutLearning(t *testing.T) {
 	if _, err := new(backyard.Correction).Reports(); err != backyard.ErrNotLearned {
 		t.Errorf("got error %v", err)

@@ -57,6 +57,9 @@ func printReports(out io.Writer, title string, correction *backyard.Correction) 
 		if report.DryThreshold > 0 {
 			fmt.Fprintf(out, ", dry up to %.1f", report.DryThreshold)
 		}
+		if report.ThresholdOnly {
+			fmt.Fprint(out, " (threshold only)")
+		}
 		fmt.Fprintln(out)
 	}
 	fmt.Fprintln(out)
