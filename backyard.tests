@@ -290,3 +290,29 @@ test "up to four storms that missed leave the drizzle dry, and other rain alone"
   expect correction.report(:jun_to_aug).dry_threshold == 1.0
   expect in_july(correction, [1.0, 1.001, 25.0, 900.0]) == [0.0, 1.001, 25.0, 900.0]
 }
+
+// Returns a June whose wet days got twice their forecast, and a July of these runs.
+fn after_a_soaking_june(july: [(Size, F64, F64)]) -> Correction {
+  Correction.learn(:rain, month_of(6, [(20, 0.4, 0.0), (10, 10.0, 20.0)]) + month_of(7, july))
+}
+
+fn is_near(error: F64?, expected: F64) -> Bool {
+  error is some(value) and (value - expected).abs() < 1e-12
+}
+
+test "drizzle is removed even if the wet days' amounts are erratic" {
+  correction = after_a_soaking_june([(20, 0.4, 0.0), (10, 10.0, 10.0)])
+  expect in_july(correction, [0.4, 0.5, 10.0]) == [0.0, 0.5, 10.0]
+  report = correction.report(:jun_to_aug)
+  expect report.verdict == :applied and report.is_threshold_only and report.dry_threshold == 0.4
+  expect is_near(report.raw_error, 8.0 / 30.0) and report.corrected_error == 0.0
+}
+
+test "the threshold alone loses a tie, and the report gives its error" {
+  correction = after_a_soaking_june([(10, 0.4, 0.0), (10, 0.4, 0.4), (10, 10.0, 10.0)])
+  expect in_july(correction, [0.4, 0.5, 10.0]) == [0.4, 0.5, 10.0]
+  report = correction.report(:jun_to_aug)
+  expect report.verdict == :no_better and not report.is_threshold_only
+  expect report.dry_threshold is none
+  expect is_near(report.raw_error, 4.0 / 30.0) and is_near(report.corrected_error, 4.0 / 30.0)
+}
