@@ -316,3 +316,15 @@ test "the threshold alone loses a tie, and the report gives its error" {
   expect report.dry_threshold is none
   expect is_near(report.raw_error, 4.0 / 30.0) and is_near(report.corrected_error, 4.0 / 30.0)
 }
+
+type Millimeters = Int where 1 <= it <= 900
+
+test "drizzle that never came is removed, whatever the wet days got" (
+  forecast: Millimeters,
+  in_june: Millimeters,
+  later: Millimeters,
+) {
+  june = month_of(6, [(20, 0.4, 0.0), (10, F64(forecast), F64(in_june))])
+  july = month_of(7, [(20, 0.4, 0.0), (10, F64(forecast), F64(later))])
+  expect in_july(Correction.learn(:rain, june + july), [0.4]) == [0.0]
+}

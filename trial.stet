@@ -74,6 +74,12 @@ pub fn Trial.run(quantity: Quantity, entries: [Entry]) -> Trial {
       or every forecast: Amount { forecast <= threshold or winner.at(forecast) == forecast }
   }
 
+  // Drizzle never stays where removing it would have beaten the raw forecast.
+  claim if has_enough and quantity is :rain and result.winner is none {
+    Mapping.fit(quantity, outside.map(entry => entry.sample)).dry_threshold is some(learned)
+      and not beats_raw(Mapping.threshold_only(min(learned, threshold_ceiling(outside))), tested)
+  }
+
   withheld_months = months_to_withhold(entries.map(entry => entry.date.year_month()))
   withheld = entries.filter(entry => withheld_months.has(entry.date.year_month()))
   learning = entries.filter(entry => not withheld_months.has(entry.date.year_month()))
