@@ -1,10 +1,6 @@
 # Notes
 
 ## Open questions about the spec
-- **Does the dry threshold hold in a season whose correction lost its test?** No. The threshold is
-  part of the correction, so that season has none, and its drizzle stays as it was forecast. That
-  happens when wet days' amounts are erratic, even though the threshold alone would have won. The
-  alternative is to test the threshold alone when the whole correction loses.
 - **Is a forecast that's a hair above the dry threshold dry?** Yes, if it rounds to the threshold,
   as 0.4004 does to 0.4. Forecasts are rounded to thousandths before they're compared, with the
   threshold alone too, and the fifth highest is of rounded forecasts. The alternative is to compare
@@ -33,8 +29,9 @@
   in a report's numbers of days. In the curve, the learned threshold and the errors, every pair
   counts.
 - The whole correction of rain is only tried if at least five learning dates have a forecast above
-  the learned threshold. Otherwise the threshold alone is tried, at the learned one or the fifth
-  highest forecast, whichever is lower.
+  the learned threshold. If it isn't tried, or loses, the threshold alone takes the same test, at
+  the learned threshold or the fifth highest forecast, whichever is lower.
+- A report's corrected error is that of the last correction that was tried.
 - With the threshold alone, a forecast above it keeps its amount, to the nearest thousandth.
 - A day is dry only if its reading is zero. A rain forecast of zero always stays zero.
 - A rain forecast from -1 to 0 counts as zero, and comes out as zero even in a season that isn't

@@ -72,7 +72,8 @@ func main() {
 - `Reports` gives each season's verdict, withheld months, errors and dry threshold. A season needs
   about two months of history before it can be corrected.
 - Where a report has `ThresholdOnly`, that season's drizzle becomes zero and other rain keeps its
-  amount. That's tried when there are too few wet days to learn amounts from.
+  amount. That's tried when there are too few wet days to learn amounts from, or when the whole
+  correction loses its test.
 - Keep the **raw** forecasts for your history, and apply a correction to them only once.
 - A temperature has to be from -95 to 200, and rain at most 900, as a reading, a past forecast or a
   new one. So codes for a missing value such as -99.9 and 999 are refused, and the error gives the

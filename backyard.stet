@@ -150,7 +150,8 @@ pub data Report {
   withheld_days: Size,
   withheld_months: List<YearMonth>,
 
-  // The mean absolute errors of the withheld pairs, if there was a test.
+  // The mean absolute errors of the withheld pairs, if there was a test. The corrected one is that
+  // of the last correction that was tried.
   raw_error: F64?,
   corrected_error: F64?,
 

@@ -56,13 +56,24 @@ fn plain_highs(pairs: [Pair]) -> List<F64> {
   highs
 }
 
-fn plain_candidate(quantity: Quantity, pairs: [Pair]) -> Fit {
-  whole = Fit { points: plain_fit(quantity, pairs) }
+// Returns the last correction that's tried.
+fn plain_last_tried(quantity: Quantity, learning: [Pair], withheld: [Pair]) -> Fit {
+  whole = Fit { points: plain_fit(quantity, learning) }
   if quantity is :temperature { return whole }
 
-  (learned, highs) = (whole.points[0].x, plain_highs(pairs))
-  alone = Fit { points: [Point { x: min(learned, highs[4]), y: 0.0 }], is_threshold_only: true }
-  if highs.count(high => high > learned) >= 5 { whole } else { alone }
+  (learned, highs) = (whole.points[0].x, plain_highs(learning))
+  if highs.count(high => high > learned) >= 5 and plain_wins(whole, withheld) { return whole }
+  Fit { points: [Point { x: min(learned, highs[4]), y: 0.0 }], is_threshold_only: true }
+}
+
+// A near tie decides which correction of rain is used, so this rounds as the library does.
+fn plain_wins(fit: Fit, withheld: [Pair]) -> Bool {
+  gain = withheld.sum(it => {
+    corrected = (plain_correct(:rain, fit, it.forecast) * 1000.0 + 1e-6).floor()
+    (it.forecast - it.reading).abs() * 1000.0 - (corrected - it.reading * 1000.0).abs()
+  })
+
+  gain > 0.5
 }
 
 fn plain_correct(quantity: Quantity, fit: Fit, x: F64) -> F64 {
@@ -149,12 +160,7 @@ fn is_close(actual: F64?, expected: F64) -> Bool {
   actual is some(value) and (value - expected).abs() <= tolerance
 }
 
-test "the library agrees with the plain version" {
-  quantity = each(Quantity.all)
-  drop = each(0.0, if quantity is :rain { 0.75 } else { 12.0 })
-  repeats = each(0, 4)
-  seed = each(0..if repeats == 0 { 150 } else { 40 })
-  given = lowered(quantity, repeated(odd_history(quantity, seed), repeats), drop)
+fn expect_agreement(quantity: Quantity, given: [Pair], drop: F64) {
   correction = Correction.learn(quantity, given)
   history = given.map(pair => Pair { ..pair, forecast: plain_raw(quantity, pair.forecast) })
   for season in Season.all {
@@ -170,7 +176,7 @@ test "the library agrees with the plain version" {
     if report.verdict is not :applied { expect results == probes.map(x => plain_raw(quantity, x)) }
     if report.verdict is :too_little_history { continue }
 
-    fit = plain_candidate(quantity, learning)
+    fit = plain_last_tried(quantity, learning, withheld)
     pairs = F64(withheld.size)
     raw = withheld.sum(it => (it.forecast - it.reading).abs()) / pairs
     corrected =
@@ -191,6 +197,15 @@ test "the library agrees with the plain version" {
   }
 }
 
+test "the library agrees with the plain version" {
+  quantity = each(Quantity.all)
+  drop = each(0.0, if quantity is :rain { 0.75 } else { 12.0 })
+  repeats = each(0, 4)
+  seed = each(0..if repeats == 0 { 150 } else { 40 })
+  given = lowered(quantity, repeated(odd_history(quantity, seed), repeats), drop)
+  expect_agreement(quantity, given, drop)
+}
+
 test "those histories reach every verdict" {
   quantity = each(Quantity.all)
   verdicts = List.filled_by(150, seed => {
@@ -198,4 +213,43 @@ test "those histories reach every verdict" {
   })
 
   for verdict in backyard.Verdict.all { expect verdicts.count(it => it == verdict) >= 10 }
+}
+
+// Drizzle, and a few storms that may miss. Each month's storms have a strength of their own.
+fn erratic_rain(seed: Int) -> List<Pair> {
+  var rng = random.new(seed), history = List<Pair>()
+  storm_chance = F64(rng.below(8)) / 32.0
+  strengths = List.filled_by(12, _ => F64(rng.below(8)) / 4.0)
+  for day in rng.sample(years(2022, 2022), rng.between(270, 360)) {
+    is_storm = rng.chance(storm_chance)
+    forecast = F64(if is_storm { rng.between(2, 20) * 4 } else { rng.below(4) }) / 4.0
+    reading = if is_storm { forecast * strengths[day.month - 1] } else { 0.0 }
+    history.push(Pair { date: day, forecast, reading })
+  }
+
+  history
+}
+
+test "the library agrees with the plain version on erratic rain" {
+  expect_agreement(:rain, repeated(erratic_rain(each(0..100)), each(0, 2)), 0.0)
+}
+
+test "erratic rain reaches the whole correction, and both ways to the threshold alone" {
+  var whole = 0, after_a_loss = 0, with_few_dates = 0
+  for seed in 0..100 {
+    history = erratic_rain(seed)
+    report = Correction.learn(:rain, history).report(:mar_to_may)
+    if report.verdict is not :applied { continue }
+
+    (learning, _) = plain_split(history, :mar_to_may)
+    if not report.is_threshold_only {
+      whole += 1
+    } else if plain_highs(learning)[4] > plain_fit(:rain, learning)[0].x {
+      after_a_loss += 1
+    } else {
+      with_few_dates += 1
+    }
+  }
+
+  expect whole >= 10 and after_a_loss >= 10 and with_few_dates >= 10
 }

@@ -1,4 +1,4 @@
-// Learns one season's mapping, and keeps it only if it beats the raw forecast on withheld months.
+// Learns one season's mappings, and keeps the first that beats the raw forecast on withheld months.
 
 must not panic
 
@@ -27,7 +27,7 @@ pub type Trial {
   pub readonly learning_days: Size,
   pub readonly withheld_days: Size,
 
-  // This is none if there were too few days for a test.
+  // These are of the last mapping that was tried, or none if there were too few days for a test.
   pub readonly errors: Errors? = none,
   pub readonly winner: Mapping? = none,
 }
@@ -47,21 +47,20 @@ pub fn Trial.run(quantity: Quantity, entries: [Entry]) -> Trial {
   claim result.learning_days == count_days(outside) and result.withheld_days == count_days(inside)
   claim (result.errors is not none) == has_enough
   claim if result.errors is some(sums) {
-    sums.raw == raw_error(tested)
-      and sums.corrected == corrected_error(candidate_for(quantity, outside), tested)
-      and sums.samples == tested.size
+    sums.raw == raw_error(tested) and sums.samples == tested.size
   }
 
   // A winner was learned from the other months alone, and beat the raw forecast on these.
   claim if result.winner is some(winner) {
-    identical(winner, candidate_for(quantity, outside))
+    has_enough
       and beats_raw(winner, tested)
       and (winner.dry_threshold is not none) == (quantity is :rain)
   }
 
-  // With enough days, a mapping that beats the raw forecast always wins.
-  claim (result.winner is not none)
-    == (has_enough and beats_raw(candidate_for(quantity, outside), tested))
+  // With enough days, the first candidate that beats the raw forecast always wins.
+  claim if result.errors is some(sums) {
+    is_outcome(result.winner, sums, candidates(quantity, outside), tested)
+  }
 
   // Four storms that missed never hide the next. They can't raise the threshold to their own
   // height, and if they're all that's above it, they don't change any amount.
@@ -95,22 +94,23 @@ pub fn Trial.run(quantity: Quantity, entries: [Entry]) -> Trial {
   if untested.learning_days < min_days or untested.withheld_days < min_days { return untested }
 
   // The winner isn't fitted again to the whole history, since that mapping would be untested.
-  candidate = candidate_for(quantity, learning)
-  errors = measure(candidate, withheld.map(entry => entry.sample))
-  Trial { ..untested, errors, winner: if errors.corrected < errors.raw { candidate } else { none } }
+  (winner, errors) =
+    try_in_turn(candidates(quantity, learning), withheld.map(entry => entry.sample))
+  Trial { ..untested, errors, winner }
 }
 
-// Returns the mapping to test, which is the threshold alone if too few dates are above it.
-fn candidate_for(quantity: Quantity, learning: [Entry]) -> Mapping {
+// Returns the mappings to try, in order. For rain, the last is the threshold alone.
+fn candidates(quantity: Quantity, learning: [Entry]) -> List<Mapping> {
   proved require count_days(learning) >= min_days
   proved require if quantity is :rain {
     every entry in learning { entry.sample.could_be_rain() }
   }
 
   whole = Mapping.fit(quantity, learning.map(entry => entry.sample))
-  learned = whole.dry_threshold else return whole
+  learned = whole.dry_threshold else return [whole]
   ceiling = threshold_ceiling(learning)
-  if learned < ceiling { whole } else { Mapping.threshold_only(ceiling) }
+  alone = Mapping.threshold_only(min(learned, ceiling))
+  if learned < ceiling { [whole, alone] } else { [alone] }
 }
 
 // Returns the fifth highest forecast. Each date counts once, at the highest of its own.
@@ -146,6 +146,33 @@ spec fn raw_error(samples: [Sample]) -> Int {
 
 spec fn corrected_error(candidate: Mapping, samples: [Sample]) -> Int {
   samples.sum(sample => (candidate.at(sample.forecast) - sample.reading).abs())
+}
+
+// Returns the first mapping that beats the raw forecast, and the errors of the last that was tried.
+fn try_in_turn(mappings: [Mapping], samples: [Sample]) -> (Mapping?, Errors) {
+  proved require mappings.size > 0
+
+  claim is_outcome(result.0, result.1, mappings, samples)
+
+  var at = 0
+  loop {
+    errors = measure(mappings[at], samples)
+    if errors.corrected < errors.raw { return (mappings[at], errors) }
+    at += 1
+    if at == mappings.size { return (none, errors) }
+  }
+}
+
+spec fn is_outcome(
+  winner: Mapping?,
+  errors: Errors,
+  mappings: [Mapping],
+  samples: [Sample],
+) -> Bool {
+  first = mappings.find_where(candidate => beats_raw(candidate, samples))
+  last_tried = mappings.get(first else mappings.size - 1) else return false
+  identical(winner, if first is none { none } else { some(last_tried) })
+    and errors.corrected == corrected_error(last_tried, samples)
 }
 
 fn measure(candidate: Mapping, samples: [Sample]) -> Errors {

@@ -21,8 +21,10 @@ test "a bias that holds in the withheld month is corrected" {
 }
 
 test "a bias that the withheld month doesn't share is rejected" {
-  trial = Trial.run(each(Quantity.all), spring(3000, 0))
-  expect trial.errors is some(errors) and errors.raw == 0 and errors.corrected > 0
+  // For rain the last to be tried is a threshold of zero, which changes nothing.
+  (quantity, corrected) = each((Quantity.temperature, 90_000), (Quantity.rain, 0))
+  trial = Trial.run(quantity, spring(3000, 0))
+  expect trial.errors == Errors { raw: 0, corrected, samples: 30 }
   expect trial.winner is none
 }
 

@@ -70,6 +70,7 @@ type Report struct {
 	WithheldMonths []Month // Oldest first.
 
 	// The mean absolute errors of the withheld pairs. With TooLittleHistory, both are left at 0.
+	// CorrectedError is that of the last correction tried, which for rain may be the threshold alone.
 	RawError, CorrectedError float64
 
 	// A rain forecast at or below this becomes exactly zero. It's 0 unless the verdict is Applied,
