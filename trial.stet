@@ -2,8 +2,11 @@
 
 must not panic
 
+part proofs/trial
+
 import time { Date, YearMonth }
 import ./amounts { Amount, Quantity }
+import ./curve
 import ./mapping { Mapping, Sample }
 import ./seasons { months_to_withhold }
 
@@ -106,6 +109,17 @@ fn candidates(quantity: Quantity, learning: [Entry]) -> List<Mapping> {
     every entry in learning { entry.sample.could_be_rain() }
   }
 
+  spec fitted = Mapping.fit(quantity, learning.map(entry => entry.sample))
+
+  claim if quantity is :temperature { identical(result, [fitted]) }
+  claim if fitted.dry_threshold is some(threshold) {
+    if days_reaching(learning, threshold + 1) >= 5 {
+      identical(result, [fitted, Mapping.threshold_only(threshold)])
+    } else {
+      identical(result, [Mapping.threshold_only(threshold_ceiling(learning))])
+    }
+  }
+
   whole = Mapping.fit(quantity, learning.map(entry => entry.sample))
   learned = whole.dry_threshold else return [whole]
   ceiling = threshold_ceiling(learning)
@@ -118,14 +132,19 @@ fn threshold_ceiling(entries: [Entry]) -> Amount {
   proved require count_days(entries) >= min_rainy_days
 
   claim every amount: Int { (days_reaching(entries, amount) >= 5) == (amount <= result) }
+  claim any entry in entries { entry.sample.forecast == result }
 
   var highs = Map<Date, Amount>()
-  for entry in entries {
+  for at, entry in entries {
+    invariant are_daily_highs(highs, entries[..at])
+
     edit high = highs.get_or_insert(entry.date, entry.sample.forecast)
     high = max(high, entry.sample.forecast)
   }
 
-  highs.values().sorted()[highs.size - min_rainy_days]
+  ranked = highs.values().sorted()
+  proof highs_rank_the_days(highs, entries, ranked)
+  ranked[ranked.size - min_rainy_days]
 }
 
 fn count_days(entries: [Entry]) -> Size { Set.of(entries.map(entry => entry.date)).size }
