@@ -18,8 +18,6 @@ proof fn highs_count_days(highs: Map<Date, Amount>, entries: [Entry], amount: In
   spec reaching = entries.filter(entry => entry.sample.forecast >= amount)
   spec dates = SpecSet.of(reaching.map(entry => entry.date))
   spec kept = highs.entry_list().filter(it => it.value >= amount)
-  prove highs.values().count(high => high >= amount) == kept.size
-  prove every it in kept { dates.has(it.key) }
   pigeonhole(kept, it => it.key, dates.keys())
   prove every date in dates.keys() { highs.get(date) is some(high) and high >= amount }
   pigeonhole(dates.keys(), date => date, kept.map(it => it.key))
@@ -35,16 +33,13 @@ proof fn highs_rank_the_days(highs: Map<Date, Amount>, entries: [Entry], ranked:
   }
 
   spec dates = Set.of(entries.map(entry => entry.date))
-  prove every date in dates.keys() { entries.map(entry => entry.date).has(date) }
   prove every date in dates.keys() { highs.has(date) }
   prove every date in dates.keys() { highs.keys().has(date) }
   pigeonhole(dates.keys(), date => date, highs.keys())
-  prove ranked.size >= 5
   prove every amount: Int {
     (days_reaching(entries, amount) >= 5) == (amount <= ranked[ranked.size - 5])
   } by {
     highs_count_days(highs, entries, amount)
-    prove ranked.count(high => high >= amount) == highs.values().count(high => high >= amount)
     prove ranked.count(high => high >= amount)
       == ranked.size - curve.count_up_to(ranked, amount - 1)
     curve.counted_come_first(ranked, amount - 1)
