@@ -1,6 +1,10 @@
 # Notes
 
 ## Open questions about the spec
+- **May storms that missed shrink the next one through the curve?** They may, since a whole
+  correction that wins is applied unchanged. Take a June with six dates above the threshold, two of
+  them missed forecasts of 25 mm, and a July of dry drizzle. The curve wins on the drizzle alone,
+  and 25 becomes 2. The alternative is to have the whole correction beat the threshold alone too.
 - **Is a forecast that's a hair above the dry threshold dry?** Yes, if it rounds to the threshold,
   as 0.4004 does to 0.4. Forecasts are rounded to thousandths before they're compared, with the
   threshold alone too, and the fifth highest is of rounded forecasts. The alternative is to compare
@@ -14,7 +18,7 @@
 4. Rain is never negative.
 5. A forecast at or below the reported dry threshold becomes exactly zero.
 6. The reported dry threshold is never above the fifth highest forecast of the season's learning
-   dates. Each date counts once, at its highest, and equal dates each take a place.
+   dates. Each date counts once, at its highest, and equal forecasts each take a place.
 7. A call that's refused leaves all of my forecasts as they were.
 
 ## Other rules

@@ -83,7 +83,8 @@ func main() {
   gauge looks like dry weather.
 - Look at the dry threshold after a season with little or no rain. It's never above the fifth
   highest forecast of the dates that it was learned from, so five storms that all missed you can
-  still raise it enough to hide the next one.
+  still raise it enough to hide the next one. Where the whole correction is applied, fewer can
+  shrink the next one, as NOTES.md shows.
 - There's nothing to save or close. Ten years of days take under a millisecond to learn, so learn
   again at startup and whenever the history grows. Goroutines may share a correction.
 
@@ -92,26 +93,32 @@ These hold for every input to the Stet library. It rounds values to thousandths 
 learns from them or corrects them, and the counts and errors here are of those rounded values.
 
 Of your forecasts:
-- A season is corrected exactly when it has 20 days to learn from, 20 withheld days, and a smaller
-  absolute error on those than the raw forecast. A date counts once, however many pairs it has. In
-  other seasons forecasts are left as they were, except that negative rain becomes zero.
+- A season is corrected exactly when it has 20 days to learn from, 20 withheld days, and a
+  correction that's tried has a smaller absolute error on those than the raw forecast. A date counts
+  once, however many pairs it has. In other seasons forecasts are left as they were, except that
+  negative rain becomes zero.
+- The whole correction is tried first, but for rain only if five learning dates have a forecast
+  above the learned threshold. If it isn't tried or it loses, rain's threshold is tried alone.
 - The correction that's applied is the one that was tested, and it was fitted without the withheld
   months.
 - For the same date, a higher forecast never gives a lower result.
 - Rain is never negative, and a rain forecast of zero or less always becomes zero. Where rain is
   corrected, a forecast at or below the reported dry threshold becomes exactly zero.
+- Where a report says that only the threshold is applied, a forecast above it keeps its amount.
 
 Of what's learned:
 - Each season learns from its own months, and withholds the 2nd, 6th, 10th and so on of those that
   have any history. A past rain forecast below zero counts as zero.
-- On the days that it's learned from, no other threshold of zero or more comes nearer to the
-  station's number of dry readings. If several come as near, it's the lowest.
+- On the days that it's learned from, no other threshold of zero or more comes nearer than the
+  learned one to the station's number of dry readings. If several come as near, it's the lowest.
+- The dry threshold that's applied is the learned one or the fifth highest forecast of the learning
+  dates, whichever is lower. Each date counts once, at its highest.
 - The curve joins forecasts to readings of the same rank, at the middle of each of about √n bands
   of the n pairs. For rain it starts from zero at the threshold, and the bands are of those above
   that. Between those points it's a straight line, rounded down, and past the ends it keeps the
   nearer one's offset.
-- A report gives its season's verdict, numbers of days and dry threshold, and its withheld months,
-  oldest first.
+- A report gives its season's verdict, numbers of days and dry threshold, whether only that is
+  applied, and its withheld months, oldest first.
 
 Of bad input:
 - The library refuses a call exactly when a value is NaN or outside the ranges in NOTES.md, or when
@@ -125,7 +132,8 @@ don't show that a correction which won its test will help with future weather.
 ## What's only tested
 - That the method works: it finds made-up frost hollows and drizzle in years that it never saw. It
   hasn't been tried on a real station's records.
-- The division that turns a report's errors into means. The sums and the count are proved.
+- The division that turns a report's errors into means. The sums and the count are proved, and the
+  corrected sum is that of the last correction tried.
 - That a history's order doesn't matter.
 - The Go package. It reads each date in its own location, checks the dates at run time, and converts
   values, errors and reports. Its tests include concurrent calls and a million days of history.

@@ -65,8 +65,8 @@ pub fn Trial.run(quantity: Quantity, entries: [Entry]) -> Trial {
     is_outcome(result.winner, sums, candidates(quantity, outside), tested)
   }
 
-  // Four storms that missed never hide the next. They can't raise the threshold to their own
-  // height, and if they're all that's above it, they don't change any amount.
+  // Four storms that missed can't raise the threshold to their own height, and if they're all
+  // that's above it, they don't change any amount.
   claim if result.winner is some(winner) and winner.dry_threshold is some(threshold) {
     days_reaching(outside, threshold) >= 5
   }
@@ -182,6 +182,8 @@ fn try_in_turn(mappings: [Mapping], samples: [Sample]) -> (Mapping?, Errors) {
   }
 }
 
+// Says that the winner is the first mapping to beat the raw forecast, and that the corrected error
+// is its own, or the last mapping's if none did.
 spec fn is_outcome(
   winner: Mapping?,
   errors: Errors,
