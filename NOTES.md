@@ -1,14 +1,7 @@
 # Notes
 
 ## Open questions about the spec
-- **May storms that missed shrink the next one through the curve?** They may, since a whole
-  correction that wins is applied unchanged. Take a June with six dates above the threshold, two of
-  them missed forecasts of 25 mm, and a July of dry drizzle. The curve wins on the drizzle alone,
-  and 25 becomes 2. The alternative is to have the whole correction beat the threshold alone too.
-- **Is a forecast that's a hair above the dry threshold dry?** Yes, if it rounds to the threshold,
-  as 0.4004 does to 0.4. Forecasts are rounded to thousandths before they're compared, with the
-  threshold alone too, and the fifth highest is of rounded forecasts. The alternative is to compare
-  them unrounded, but then drizzle of 0.4 that came through a float32 would stay.
+None.
 
 ## Rules that must always hold
 1. My forecast is only changed by a correction that beat the raw forecast on withheld months. That
@@ -20,6 +13,12 @@
 6. The reported dry threshold is never above the fifth highest forecast of the season's learning
    dates. Each date counts once, at its highest, and equal forecasts each take a place.
 7. A call that's refused leaves all of my forecasts as they were.
+8. I only get a chance or a range in a season that passed the test of its ranges, and no miss comes
+   from its withheld months.
+9. For the same date, a higher forecast never gives a higher chance or lowers either end of the
+   range. A higher level never gives a lower chance, and a smaller risk never narrows the range.
+10. Asking for a chance or a range changes none of my forecasts, and the test of a season's ranges
+    has no effect on its correction.
 
 ## Other rules
 - The seasons are December to February, March to May, June to August and September to November.
@@ -35,6 +34,11 @@
 - The whole correction of rain is only tried if at least five learning dates have a forecast above
   the learned threshold. If it isn't tried, or loses, the threshold alone takes the same test, at
   the learned threshold or the fifth highest forecast, whichever is lower.
+- A whole correction that wins is applied unchanged, so storms that missed may shrink the next one
+  through its curve. Take a June with six dates above the threshold, two of them missed forecasts of
+  25 mm, and a July of dry drizzle. The curve wins on the drizzle alone, and 25 becomes 2.
+- Forecasts are rounded to thousandths before they're compared, with the threshold alone too. So
+  0.4004 is dry under a threshold of 0.4, and the fifth highest is of rounded forecasts.
 - A report's corrected error is that of the last correction that was tried.
 - With the threshold alone, a forecast above it keeps its amount, to the nearest thousandth.
 - A day is dry only if its reading is zero. A rain forecast of zero always stays zero.
@@ -47,3 +51,22 @@
   or a rain reading below 0. One value outside its range, or one NaN, refuses the whole call, and
   the error gives its index. Corrected results have no such limit.
 - A date has to be in the years 0 to 9999, and can't be Go's zero time.
+
+### Chances and ranges
+- A forecast's middle is its corrected value, or where the verdict is "no better", the raw forecast
+  to the nearest thousandth. A pair's miss is its reading minus the middle of its forecast.
+- A season's n misses are those of its learning pairs, each of which counts even if its date has
+  several. A new forecast's n outcomes are its middle plus each of them.
+- The chance is the share of the outcomes that are at or below the level.
+- The range leaves out the k lowest and the k highest outcomes, where k is n × risk / 100, rounded
+  down. Its ends have no limit, and needn't lie on both sides of the middle.
+- A season of temperatures with enough days for a correction's test passes if at least 60% of its
+  withheld pairs have a reading within their range at a risk of 10, ends included. In any other
+  season, each answer is unknown.
+- For rain, or with too little history, a report says that the season hasn't passed, with 0 of 0.
+- Readings are rounded to the nearest thousandth for the misses and for that test. So is a level,
+  once it's been accepted.
+- A level has to be from -95 to 200, and a risk a whole number from 1 to 49. A correction of rain
+  refuses both questions, even with empty lists. No answers come with an error.
+- If a question has several faults, the error is for the first of these: a date, a correction of
+  rain, the level or the risk, the lists' sizes, and a forecast.

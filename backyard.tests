@@ -329,7 +329,6 @@ test "drizzle that never came is removed, whatever the wet days got" (
   expect in_july(Correction.learn(:rain, june + july), [0.4]) == [0.0]
 }
 
-// NOTES.md asks the owner about this.
 test "two storms that missed can still shrink the next, if the whole correction wins" {
   june = month_of(6, [(22, 0.2, 0.0), (2, 1.0, 1.0), (4, 2.0, 2.0), (2, 25.0, 0.0)])
   correction = Correction.learn(:rain, june + month_of(7, [(30, 0.2, 0.0)]))
