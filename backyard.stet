@@ -141,7 +141,7 @@ fn Correction.corrected(self, date: Date, forecast: Value) -> F64 {
 
 pub type Verdict = too_little_history | no_better | applied
 
-// How one season's correction did in its test.
+// How one season's correction and its ranges did in their tests.
 pub data Report {
   verdict: Verdict,
 
@@ -160,6 +160,12 @@ pub data Report {
 
   // Says that only the threshold is applied, so that a higher forecast keeps its amount.
   is_threshold_only: Bool,
+
+  // Says whether the season gives chances and ranges. To decide that, a range was tested for each
+  // withheld pair. For rain, or with too little history, none was.
+  ranges_passed: Bool,
+  ranges_tested: Size,
+  ranges_held: Size,
 }
 
 // Says whether a season's forecasts are corrected, and why.
@@ -201,6 +207,9 @@ export fn Correction.report(self, season: Season) -> Report {
     corrected_error: tried.errors.map(errors => mean(errors.corrected, errors.samples)),
     dry_threshold: (tried.winner?.dry_threshold).map(threshold => to_float(threshold)),
     is_threshold_only: tried.winner is some(winner) and winner.is_threshold_only(),
+    ranges_passed: tried.spread is not none,
+    ranges_tested: tried.ranges_tested,
+    ranges_held: tried.ranges_held,
   }
 }
 

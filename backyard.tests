@@ -29,6 +29,9 @@ test "a report says what was withheld, and how the test went" {
     corrected_error: 0.0,
     dry_threshold: none,
     is_threshold_only: false,
+    ranges_passed: true,
+    ranges_tested: 61,
+    ranges_held: 61,
   }
 }
 
@@ -48,6 +51,9 @@ test "a report on a correction that lost gives its errors, and no threshold" {
     corrected_error: 1.5,
     dry_threshold: none,
     is_threshold_only: false,
+    ranges_passed: false,
+    ranges_tested: 0,
+    ranges_held: 0,
   }
 
   expect applied(correction, [date(2024, 3, 1)], [0.0001]) == [0.0001]
@@ -247,6 +253,9 @@ test "one storm that missed doesn't hide the next, however many pairs it has" {
     corrected_error: 0.0,
     dry_threshold: 0.6,
     is_threshold_only: true,
+    ranges_passed: false,
+    ranges_tested: 0,
+    ranges_held: 0,
   }
 }
 

@@ -1,4 +1,5 @@
 // Learns one season's mappings, and keeps the first that beats the raw forecast on withheld months.
+// For temperatures it also learns the misses, and keeps them if their ranges hold on those months.
 
 must not panic
 
@@ -9,6 +10,7 @@ import ./amounts { Amount, Quantity }
 import ./curve
 import ./mapping { Mapping, Sample }
 import ./seasons { months_to_withhold }
+import ./spread { Spread, middle_of }
 
 // Learning and testing each need this many days, which is most of a month. With fewer, a few days
 // of odd weather would decide the season.
@@ -18,13 +20,17 @@ pub const min_days = 20
 // With fewer, one storm that missed the garden could hide the next.
 const min_rainy_days = 5
 
+// Ranges are tested at this risk, and at least this percentage of them have to hold.
+const tested_risk = 10
+const min_percent_held = 60
+
 // A day may have several entries, such as one for each hour.
 pub data Entry { date: Date, sample: Sample }
 
 // The sums of the absolute errors of the withheld samples, in thousandths, and how many there were.
 pub data Errors { raw: i128, corrected: i128, samples: Size }
 
-// The fields are read-only, so that `Trial.run` is the only source of a winner.
+// The fields are read-only, so that `Trial.run` is the only source of a winner or a spread.
 pub type Trial {
   pub readonly withheld_months: Set<YearMonth>,
   pub readonly learning_days: Size,
@@ -33,6 +39,11 @@ pub type Trial {
   // These are of the last mapping that was tried, or none if there were too few days for a test.
   pub readonly errors: Errors? = none,
   pub readonly winner: Mapping? = none,
+
+  // There's only a spread if enough of its ranges held. Rain's are never tested.
+  pub readonly ranges_tested: Size = 0,
+  pub readonly ranges_held: Size = 0,
+  pub readonly spread: Spread? = none,
 }
 
 pub fn Trial.run(quantity: Quantity, entries: [Entry]) -> Trial {
@@ -97,9 +108,29 @@ pub fn Trial.run(quantity: Quantity, entries: [Entry]) -> Trial {
   if untested.learning_days < min_days or untested.withheld_days < min_days { return untested }
 
   // The winner isn't fitted again to the whole history, since that mapping would be untested.
-  (winner, errors) =
-    try_in_turn(candidates(quantity, learning), withheld.map(entry => entry.sample))
-  Trial { ..untested, errors, winner }
+  samples = withheld.map(entry => entry.sample)
+  (winner, errors) = try_in_turn(candidates(quantity, learning), samples)
+  if quantity is :rain { return Trial { ..untested, errors, winner } }
+
+  learned = Spread.learn(winner, learning.map(entry => entry.sample))
+  ranges_held = count_held(learned, winner, samples)
+  has_passed = ranges_held * 100 >= samples.size * min_percent_held
+  Trial {
+    ..untested,
+    errors,
+    winner,
+    ranges_tested: samples.size,
+    ranges_held,
+    spread: if has_passed { learned } else { none },
+  }
+}
+
+// Counts the samples whose reading is within the range of their forecast.
+fn count_held(learned: Spread, winner: Mapping?, samples: [Sample]) -> Size {
+  samples.count(sample => {
+    (low, high) = learned.range(middle_of(winner, sample.forecast), tested_risk)
+    low <= sample.reading <= high
+  })
 }
 
 // Returns the mappings to try, in order. For rain, the last is the threshold alone.

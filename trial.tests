@@ -67,3 +67,20 @@ test "the ceiling counts each date once at its highest forecast, and equal dates
 
   expect threshold_ceiling(each(entries, entries.reversed())) == 4
 }
+
+test "ranges are only tested for temperatures, with 20 days to learn from and 20 withheld" {
+  quantity = each(Quantity.all)
+  learning = each(19, 20)
+  withheld = each(19, 20)
+  once = biased(3, learning, 3000) + biased(4, withheld, 3000)
+  trial = Trial.run(quantity, once + once)
+  is_tested = quantity is :temperature and learning == 20 and withheld == 20
+  expect (trial.spread is not none) == is_tested
+  expect (trial.ranges_held, trial.ranges_tested) == if is_tested { (40, 40) } else { (0, 0) }
+}
+
+test "the withheld month adds no miss" {
+  trial = Trial.run(:temperature, spring(3000, 3000) + biased(4, 10, 9000))
+  expect (trial.ranges_held, trial.ranges_tested) == (30, 40)
+  expect trial.spread is some(kept) and kept.misses == List.filled(62, 0)
+}

@@ -61,7 +61,7 @@ type Month struct {
 	Month time.Month
 }
 
-// Report says how one season's correction did in its test.
+// Report says how one season's correction and its ranges did in their tests.
 type Report struct {
 	Season         Season
 	Verdict        Verdict
@@ -80,6 +80,11 @@ type Report struct {
 	// Only the dry threshold is applied, so a higher forecast keeps its amount, to the nearest
 	// thousandth. It's false for a temperature, and unless the verdict is Applied.
 	ThresholdOnly bool
+
+	// The season gives chances and ranges only if it passed, which takes 60% of its withheld pairs
+	// within their range at a risk of 10. For rain, or with TooLittleHistory, no pair is tested.
+	RangesPassed             bool
+	RangesTested, RangesHeld int
 }
 
 // Reports returns a report for each season, in the order of their constants.
@@ -119,6 +124,9 @@ func toReport(season Season, from *C.backyard_Report) Report {
 		CorrectedError: valueOrZero(from.corrected_error),
 		DryThreshold:   valueOrZero(from.dry_threshold),
 		ThresholdOnly:  bool(from.is_threshold_only),
+		RangesPassed:   bool(from.ranges_passed),
+		RangesTested:   int(from.ranges_tested),
+		RangesHeld:     int(from.ranges_held),
 	}
 }
 

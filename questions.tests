@@ -1,0 +1,70 @@
+// Tests of the two questions about a temperature: its chance of reaching a level, and its range.
+import ./backyard { Correction, Pair }
+import ./seasons { Season }
+import ./weather { date, month_of }
+
+// A month of forecasts of 5, which are corrected to 2, and then miss by -5 to 3.
+const scattered: List<(Size, F64, F64)> = [
+  (3, 5.0, -3.0),
+  (6, 5.0, 0.0),
+  (12, 5.0, 2.0),
+  (6, 5.0, 3.0),
+  (3, 5.0, 5.0),
+]
+
+// Learns from March and from `more`, and withholds April.
+fn spring(march: [(Size, F64, F64)], april: [(Size, F64, F64)], more: [Pair] = []) -> Correction {
+  Correction.learn(:temperature, month_of(3, march) + month_of(4, april) + more)
+}
+
+fn usual_spring() -> Correction { spring(scattered, scattered) }
+
+fn spring_with_frosts(days: Size) -> Correction {
+  spring(scattered, [(30 - days, 5.0, 2.0), (days, 5.0, -3.0)])
+}
+
+fn uncorrected_spring() -> Correction {
+  spring([(15, 0.0, -2.0), (15, 10.0, 12.0)], [(30, 5.0, 5.0)])
+}
+
+fn spring_with_a_repeated_date() -> Correction {
+  repeat = Pair { date: date(2026, 3, 30), forecast: 5.0, reading: -3.0 }
+  spring(scattered, scattered, List.filled(10, repeat))
+}
+
+fn spring_without_misses() -> Correction {
+  runs: List<(Size, F64, F64)> = [(15, 0.0, -4.0), (15, 10.0, 10.0)]
+  spring(runs, runs)
+}
+
+// Returns whether a season passed, how many pairs held, and how many were tested.
+fn score(correction: Correction, season: Season = :mar_to_may) -> (Bool, Int, Int) {
+  report = correction.report(season)
+  (report.ranges_passed, report.ranges_held, report.ranges_tested)
+}
+
+test "a report says how many ranges held, ends included" {
+  expect score(usual_spring()) == (true, 24, 30)
+  expect score(spring_with_a_repeated_date()) == (true, 27, 30)
+  expect score(spring_without_misses()) == (true, 30, 30)
+  expect score(usual_spring(), :jun_to_aug) == (false, 0, 0)
+}
+
+test "a season passes with 60%, and one that fails is still corrected" {
+  expect score(spring_with_frosts(12)) == (true, 18, 30)
+  failed = spring_with_frosts(13)
+  expect score(failed) == (false, 17, 30)
+  var forecasts = [5.0]
+  failed.apply([date(2027, 4, 10)], edit forecasts)
+  expect forecasts == [2.0]
+}
+
+test "a season may pass though its correction is no better" {
+  expect uncorrected_spring().report(:mar_to_may).verdict == :no_better
+  expect score(uncorrected_spring()) == (true, 30, 30)
+}
+
+test "a reading is rounded to thousandths before it's compared with its range" {
+  april: List<(Size, F64, F64)> = [(20, 5.0, -0.0004), (4, 5.0, 3.0004), (6, 5.0, 3.0006)]
+  expect score(spring(scattered, april)) == (true, 24, 30)
+}
