@@ -8,6 +8,7 @@ import time { Date, YearMonth }
 import ./amounts { Quantity, Value, to_amount, to_float }
 import ./mapping { Sample }
 import ./seasons { Season }
+import ./spread { middle_of }
 import ./trial { Entry, Trial }
 
 // A past forecast, and what the station read on that day, in the same unit.
@@ -15,7 +16,12 @@ pub data Pair { date: Date, forecast: F64, reading: F64 }
 
 // A bad value is one that's not a number, or is outside its quantity's range. The case holds the
 // index of the first.
-pub type Problem = bad_forecast(Size) | bad_reading(Size) | sizes_differ
+pub type Problem =
+  | bad_forecast(Size)
+  | bad_reading(Size)
+  | sizes_differ
+  | not_temperature
+  | bad_level
 
 // What was learned about one quantity. It has a trial for each season, and never changes.
 pub type Correction { quantity: Quantity, trials: [Trial; 4] }
@@ -125,18 +131,37 @@ export fn Correction.apply(self, dates: [Date], edit forecasts: [F64]) fails Pro
     every at, date in dates { identical(forecasts[at], @corrected(date, given[at])) }
   }
 
+  @check_forecasts(dates, forecasts)
+  for at, date in dates { forecasts[at] = @corrected(date, forecasts[at]) }
+}
+
+fn Correction.check_forecasts(self, dates: [Date], forecasts: [F64]) fails Problem {
   if dates.size != forecasts.size { fail :sizes_differ }
   if forecasts.find_where(it => not @quantity.accepts_forecast(it)) is some(at) {
     fail :bad_forecast(at)
   }
-
-  for at, date in dates { forecasts[at] = @corrected(date, forecasts[at]) }
 }
 
 fn Correction.corrected(self, date: Date, forecast: Value) -> F64 {
   raw = @quantity.raw(forecast)
   winner = @trial(Season.of(date)).winner else return raw
   to_float(winner.at(to_amount(raw)))
+}
+
+// Returns each raw forecast's chance of a reading at or below the level, from 0 to 1, for the date
+// at the same index. It's none if that date's season hasn't passed the test of its ranges.
+export fn Correction.chances(self, dates: [Date], forecasts: [F64], level: F64) -> List<F64?>
+    fails Problem {
+  if @quantity is not :temperature { fail :not_temperature }
+  if not @quantity.accepts_reading(level) { fail :bad_level }
+  @check_forecasts(dates, forecasts)
+  List.filled_by(dates.size, at => @chance(dates[at], forecasts[at], level))
+}
+
+fn Correction.chance(self, date: Date, forecast: Value, level: Value) -> F64? {
+  tried = @trial(Season.of(date))
+  passed = try tried.spread
+  passed.chance(middle_of(tried.winner, to_amount(forecast)), to_amount(level))
 }
 
 pub type Verdict = too_little_history | no_better | applied

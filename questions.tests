@@ -1,4 +1,5 @@
 // Tests of the two questions about a temperature: its chance of reaching a level, and its range.
+import time { Date }
 import ./backyard { Correction, Pair }
 import ./seasons { Season }
 import ./weather { date, month_of }
@@ -67,4 +68,62 @@ test "a season may pass though its correction is no better" {
 test "a reading is rounded to thousandths before it's compared with its range" {
   april: List<(Size, F64, F64)> = [(20, 5.0, -0.0004), (4, 5.0, 3.0004), (6, 5.0, 3.0006)]
   expect score(spring(scattered, april)) == (true, 24, 30)
+}
+
+fn april_10(count: Size) -> List<Date> { List.filled(count, date(2027, 4, 10)) }
+
+fn chances(correction: Correction, forecasts: [F64], level: F64 = 0.0) -> List<F64?> {
+  correction.chances(april_10(forecasts.size), forecasts, level)
+}
+
+test "a chance is the share of the outcomes at or below the level" {
+  expect chances(usual_spring(), [0.0, 3.0, 5.0, 5.001, 8.0, 8.001])
+    == [1.0, 0.7, 0.3, 0.1, 0.1, 0.0]
+  expect chances(usual_spring(), [5.0], -3.0) == [0.1]
+}
+
+test "a chance is unknown in a season that failed, or has too little history" {
+  expect usual_spring().chances([date(2027, 5, 31), date(2027, 6, 1)], [5.0, 5.0], 0.0)
+    == [0.3, none]
+  expect chances(spring_with_frosts(13), [5.0]) == [none]
+}
+
+test "a chance counts every learning pair, and no withheld one" {
+  expect chances(spring_with_a_repeated_date(), [5.0]) == [0.475]
+  expect chances(spring_with_frosts(12), [5.0]) == [0.3]
+}
+
+test "a chance starts from the corrected forecast, or the raw one if that was no worse" {
+  expect chances(spring_without_misses(), [2.857, 2.858]) == [1.0, 0.0]
+  expect chances(uncorrected_spring(), [1.0]) == [0.5]
+}
+
+test "a level and an uncorrected forecast are rounded to the nearest thousandth" {
+  expect chances(usual_spring(), [5.0], -0.0004) == [0.3]
+  expect chances(usual_spring(), [5.0], -0.0006) == [0.1]
+  expect chances(uncorrected_spring(), [2.0004, 2.0006]) == [0.5, 0.0]
+}
+
+test "a level has to be from -95 to 200, even with empty lists" {
+  expect chances(usual_spring(), [5.0], -95.0) == [0.0]
+  expect chances(usual_spring(), [5.0], 200.0) == [1.0]
+  level = each(-95.001, -95.0001, 200.0001, 200.001, F64.nan(), F64.infinity())
+  expect chances(usual_spring(), List.filled(each(0, 1), 5.0), level) fails :bad_level
+}
+
+test "a chance is refused for bad forecasts, even in a season that hasn't passed" {
+  correction = spring_with_frosts(each(12, 13))
+  expect chances(correction, [5.0, each(-99.9, 200.001, F64.nan())]) fails :bad_forecast(1)
+  expect correction.chances(april_10(each(0, 2)), [5.0], 0.0) fails :sizes_differ
+  expect chances(correction, []).is_empty()
+}
+
+test "a correction of rain gives no chance, whatever else is wrong" {
+  rain = Correction.learn(:rain, month_of(3, [(30, 5.0, 2.0)]) + month_of(4, [(30, 5.0, 2.0)]))
+  expect score(rain) == (false, 0, 0)
+  expect chances(
+    rain,
+    List.filled(each(0, 1), each(5.0, -5.0)),
+    each(0.0, -3.0),
+  ) fails :not_temperature
 }

@@ -53,6 +53,9 @@ func (e *ValueError) Error() string {
 var (
 	ErrSizesDiffer = errors.New("backyard: each forecast needs exactly one date")
 	ErrNotLearned  = errors.New("backyard: the Correction didn't come from Learn")
+
+	ErrNotTemperature = errors.New("backyard: a correction of rain gives no chances or ranges")
+	ErrBadLevel       = errors.New("backyard: the level has to be from -95 to 200")
 )
 
 // Correction is what was learned about one quantity. It never changes, so any number of goroutines
@@ -106,22 +109,18 @@ func (c *Correction) Apply(dates []time.Time, forecasts []float64) error {
 	}
 	defer runtime.KeepAlive(c.handle)
 
-	days := make([]C.backyard_Date, len(dates))
-	for i, date := range dates {
-		var ok bool
-		if days[i], ok = toDate(date); !ok {
-			return &ValueError{Field: "date", Index: i}
-		}
+	days, err := toDates(dates)
+	if err != nil {
+		return err
 	}
 
-	slice := C.backyard_DateSlice{data: unsafe.SliceData(days), size: C.size_t(len(days))}
 	values := C.backyard_MutableF64Slice{
 		data: (*C.double)(unsafe.SliceData(forecasts)),
 		size: C.size_t(len(forecasts)),
 	}
 	var result C.backyard_NothingOrProblem
-	err := call(func() C.backyard_TryStatus {
-		return C.backyard_try_Correction_apply(nil, c.handle, slice, values, &result)
+	err = call(func() C.backyard_TryStatus {
+		return C.backyard_try_Correction_apply(nil, c.handle, days, values, &result)
 	})
 	if err != nil {
 		return err
@@ -130,6 +129,48 @@ func (c *Correction) Apply(dates []time.Time, forecasts []float64) error {
 		return toError((*C.backyard_Problem)(unsafe.Pointer(&result.anon0)))
 	}
 	return nil
+}
+
+// Chance says how likely a reading at or below a level is.
+type Chance struct {
+	Known bool    // It's false in a season that hasn't passed, and then Value means nothing.
+	Value float64 // From 0 to 1. Exactly 0 or 1 only means that no past miss was large enough.
+}
+
+// Chances returns each raw forecast's chance of a reading at or below the level, such as 0 for
+// frost, for the date at the same index. It changes no forecast. Ask before Apply rewrites them.
+func (c *Correction) Chances(
+	dates []time.Time, forecasts []float64, level float64,
+) ([]Chance, error) {
+	if c == nil || c.handle == nil {
+		return nil, ErrNotLearned
+	}
+	defer runtime.KeepAlive(c.handle)
+
+	days, err := toDates(dates)
+	if err != nil {
+		return nil, err
+	}
+
+	var result C.backyard_F64OrNoneListOrProblem
+	err = call(func() C.backyard_TryStatus {
+		return C.backyard_try_Correction_chances(
+			nil, c.handle, days, toValues(forecasts), C.double(level), &result)
+	})
+	if err != nil {
+		return nil, err
+	}
+	if result.kind != C.backyard_F64OrNoneListOrProblem_ok {
+		return nil, toError((*C.backyard_Problem)(unsafe.Pointer(&result.anon0)))
+	}
+
+	list := (*C.backyard_F64OrNoneList)(unsafe.Pointer(&result.anon0))
+	defer C.backyard_drop_F64OrNoneList(list)
+	chances := make([]Chance, list.size)
+	for i, chance := range unsafe.Slice(list.data, list.size) {
+		chances[i] = Chance{Known: bool(chance.is_some), Value: valueOrZero(chance)}
+	}
+	return chances, nil
 }
 
 // call runs one call of the library, and returns an error if the library stopped it, as it does
@@ -143,6 +184,24 @@ func call(export func() C.backyard_TryStatus) error {
 		return errors.New("backyard: " + C.GoString(C.backyard_stopped()))
 	}
 	return nil
+}
+
+func toValues(forecasts []float64) C.backyard_F64Slice {
+	return C.backyard_F64Slice{
+		data: (*C.double)(unsafe.SliceData(forecasts)),
+		size: C.size_t(len(forecasts)),
+	}
+}
+
+func toDates(dates []time.Time) (C.backyard_DateSlice, error) {
+	days := make([]C.backyard_Date, len(dates))
+	for i, date := range dates {
+		var ok bool
+		if days[i], ok = toDate(date); !ok {
+			return C.backyard_DateSlice{}, &ValueError{Field: "date", Index: i}
+		}
+	}
+	return C.backyard_DateSlice{data: unsafe.SliceData(days), size: C.size_t(len(days))}, nil
 }
 
 func toDate(t time.Time) (date C.backyard_Date, ok bool) {
@@ -162,6 +221,10 @@ func toError(problem *C.backyard_Problem) error {
 		return &ValueError{Field: "reading", Index: int(*index)}
 	case C.backyard_Problem_sizes_differ:
 		return ErrSizesDiffer
+	case C.backyard_Problem_not_temperature:
+		return ErrNotTemperature
+	case C.backyard_Problem_bad_level:
+		return ErrBadLevel
 	}
 	panic("backyard: the library has a Problem that this package doesn't know")
 }

@@ -1,6 +1,9 @@
 package backyard_test
 
 import (
+	"math"
+	"reflect"
+	"slices"
 	"testing"
 	"time"
 
@@ -42,4 +45,74 @@ func TestTheRangesTestIsReported(t *testing.T) {
 			t.Errorf("with %d of 30 in range, got %+v", held, got)
 		}
 	}
+}
+
+func april10(count int) []time.Time { return slices.Repeat([]time.Time{date(2027, 4, 10)}, count) }
+
+func TestChancesComeInOrderAndChangeNoForecast(t *testing.T) {
+	dates := append(april10(6), date(2027, 6, 1), date(2027, 5, 31))
+	raw := []float64{0, 3, 5, 5.001, 8, 8.001, 5, 5}
+	want := []backyard.Chance{
+		known(1), known(0.7), known(0.3), known(0.1), known(0.1), known(0), {Known: false}, known(0.3),
+	}
+
+	forecasts := slices.Clone(raw)
+	got, err := spring(t, scattered).Chances(dates, forecasts, 0)
+	if err != nil || !slices.Equal(got, want) || !slices.Equal(forecasts, raw) {
+		t.Errorf("got %v and error %v, want %v, and the forecasts are %v", got, err, want, forecasts)
+	}
+}
+
+func known(chance float64) backyard.Chance { return backyard.Chance{Known: true, Value: chance} }
+
+func TestALevelIsFromMinus95To200(t *testing.T) {
+	lows := spring(t, scattered)
+	for level, want := range map[float64]float64{-95: 0, -3: 0.1, 200: 1} {
+		got, err := lows.Chances(april10(1), []float64{5}, level)
+		if err != nil || !slices.Equal(got, []backyard.Chance{known(want)}) {
+			t.Errorf("at %v, got %v and error %v, want %v", level, got, err, want)
+		}
+	}
+	for _, level := range []float64{-95.001, math.Nextafter(200, 999), 200.001, math.NaN()} {
+		got, err := lows.Chances(april10(1), []float64{5}, level)
+		if got != nil || err != backyard.ErrBadLevel {
+			t.Errorf("at %v, got %v and error %v", level, got, err)
+		}
+	}
+}
+
+// expectRefusals tries the refusals that both questions share.
+func expectRefusals[Answer any](
+	t *testing.T, ask func(*backyard.Correction, []time.Time, []float64) ([]Answer, error),
+) {
+	lows, rain := spring(t, scattered), learn(t, backyard.Rain, history(730, drizzle))
+	badDates := append(april10(1), time.Time{})
+	for _, c := range []struct {
+		correction *backyard.Correction
+		dates      []time.Time
+		forecasts  []float64
+		want       error
+	}{
+		{lows, nil, nil, nil},
+		{lows, april10(2), []float64{5, -99.9}, &backyard.ValueError{Field: "forecast", Index: 1}},
+		{lows, badDates, []float64{5, 5}, &backyard.ValueError{Field: "date", Index: 1}},
+		{lows, april10(2), []float64{5}, backyard.ErrSizesDiffer},
+		{rain, april10(1), []float64{5}, backyard.ErrNotTemperature},
+		{rain, nil, nil, backyard.ErrNotTemperature},
+		{nil, nil, nil, backyard.ErrNotLearned},
+		{new(backyard.Correction), nil, nil, backyard.ErrNotLearned},
+	} {
+		got, err := ask(c.correction, c.dates, c.forecasts)
+		if len(got) != 0 || !reflect.DeepEqual(err, c.want) {
+			t.Errorf("for %v, got %v and error %v, want error %v", c.forecasts, got, err, c.want)
+		}
+	}
+}
+
+func TestChancesAreRefused(t *testing.T) {
+	expectRefusals(t, func(
+		c *backyard.Correction, dates []time.Time, forecasts []float64,
+	) ([]backyard.Chance, error) {
+		return c.Chances(dates, forecasts, 0)
+	})
 }
