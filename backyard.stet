@@ -8,7 +8,7 @@ import time { Date, YearMonth }
 import ./amounts { Quantity, Value, to_amount, to_float }
 import ./mapping { Sample }
 import ./seasons { Season }
-import ./spread { middle_of }
+import ./spread { Risk, middle_of }
 import ./trial { Entry, Trial }
 
 // A past forecast, and what the station read on that day, in the same unit.
@@ -22,6 +22,7 @@ pub type Problem =
   | sizes_differ
   | not_temperature
   | bad_level
+  | bad_risk
 
 // What was learned about one quantity. It has a trial for each season, and never changes.
 pub type Correction { quantity: Quantity, trials: [Trial; 4] }
@@ -162,6 +163,26 @@ fn Correction.chance(self, date: Date, forecast: Value, level: Value) -> F64? {
   tried = @trial(Season.of(date))
   passed = try tried.spread
   passed.chance(middle_of(tried.winner, to_amount(forecast)), to_amount(level))
+}
+
+// How cold and how warm it may well get, ends included.
+pub data LikelyRange { low: F64, high: F64 }
+
+// Returns each raw forecast's range, for the date at the same index. The risk is the percentage of
+// outcomes to leave out at each end. It's none if that date's season hasn't passed.
+export fn Correction.ranges(self, dates: [Date], forecasts: [F64], risk: Int) -> List<LikelyRange?>
+    fails Problem {
+  if @quantity is not :temperature { fail :not_temperature }
+  accepted = Risk.of(risk) else fail :bad_risk
+  @check_forecasts(dates, forecasts)
+  List.filled_by(dates.size, at => @range(dates[at], forecasts[at], accepted))
+}
+
+fn Correction.range(self, date: Date, forecast: Value, risk: Risk) -> LikelyRange? {
+  tried = @trial(Season.of(date))
+  passed = try tried.spread
+  (low, high) = passed.range(middle_of(tried.winner, to_amount(forecast)), risk)
+  LikelyRange { low: to_float(low), high: to_float(high) }
 }
 
 pub type Verdict = too_little_history | no_better | applied

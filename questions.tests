@@ -1,6 +1,6 @@
 // Tests of the two questions about a temperature: its chance of reaching a level, and its range.
 import time { Date }
-import ./backyard { Correction, Pair }
+import ./backyard { Correction, LikelyRange, Pair }
 import ./seasons { Season }
 import ./weather { date, month_of }
 
@@ -36,6 +36,10 @@ fn spring_with_a_repeated_date() -> Correction {
 fn spring_without_misses() -> Correction {
   runs: List<(Size, F64, F64)> = [(15, 0.0, -4.0), (15, 10.0, 10.0)]
   spring(runs, runs)
+}
+
+fn rainy_spring() -> Correction {
+  Correction.learn(:rain, month_of(3, [(30, 5.0, 2.0)]) + month_of(4, [(30, 5.0, 2.0)]))
 }
 
 // Returns whether a season passed, how many pairs held, and how many were tested.
@@ -119,11 +123,64 @@ test "a chance is refused for bad forecasts, even in a season that hasn't passed
 }
 
 test "a correction of rain gives no chance, whatever else is wrong" {
-  rain = Correction.learn(:rain, month_of(3, [(30, 5.0, 2.0)]) + month_of(4, [(30, 5.0, 2.0)]))
-  expect score(rain) == (false, 0, 0)
-  expect chances(
-    rain,
-    List.filled(each(0, 1), each(5.0, -5.0)),
-    each(0.0, -3.0),
-  ) fails :not_temperature
+  expect score(rainy_spring()) == (false, 0, 0)
+  forecasts = List.filled(each(0, 1), each(5.0, -5.0))
+  expect chances(rainy_spring(), forecasts, each(0.0, -3.0)) fails :not_temperature
+}
+
+fn ranges(correction: Correction, forecasts: [F64], risk: Int = 10) -> List<LikelyRange?> {
+  correction.ranges(april_10(forecasts.size), forecasts, risk)
+}
+
+fn between(low: F64, high: F64) -> LikelyRange? { LikelyRange { low, high } }
+
+test "a range leaves out its risk at each end, and has no limit" {
+  expect ranges(usual_spring(), [5.0, -95.0]) == [between(0.0, 3.0), between(-100.0, -97.0)]
+  expect ranges(usual_spring(), [5.0], each(1, 9)) == [between(-3.0, 5.0)]
+  expect ranges(usual_spring(), [5.0], 49) == [between(2.0, 2.0)]
+}
+
+test "a range is unknown in a season that failed, or has too little history" {
+  expect usual_spring().ranges([date(2027, 5, 31), date(2027, 6, 1)], [5.0, 5.0], 10)
+    == [between(0.0, 3.0), none]
+  expect ranges(spring_with_frosts(13), [5.0]) == [none]
+}
+
+test "a range counts every learning pair, and no withheld one" {
+  expect ranges(spring_with_a_repeated_date(), [5.0]) == [between(-3.0, 3.0)]
+  expect ranges(spring_with_frosts(12), [5.0]) == [between(0.0, 3.0)]
+}
+
+test "a range starts from the corrected forecast, or the raw one if that was no worse" {
+  expect ranges(spring_without_misses(), [5.0]) == [between(3.0, 3.0)]
+  expect ranges(uncorrected_spring(), [1.0]) == [between(-1.0, 3.0)]
+}
+
+test "a range needn't lie on both sides of the middle" {
+  correction = spring([(20, 5.0, 1.0), (10, 5.0, 4.0)], [(30, 5.0, 4.0)])
+  expect correction.report(:mar_to_may).verdict == :no_better
+  expect ranges(correction, [5.0]) == [between(1.0, 4.0)]
+}
+
+test "the furthest accepted values give an exact range" {
+  (forecast, reading, expected) = each((-95.0, 200.0, 495.0), (200.0, -95.0, -390.0))
+  correction = spring([(30, forecast, reading)], [(30, forecast, reading)])
+  expect ranges(correction, [reading], each(1, 49)) == [between(expected, expected)]
+}
+
+test "a risk has to be from 1 to 49, even with empty lists" {
+  risk = each(0, 50, -1, 266, Int.min_value(), Int.max_value())
+  expect ranges(usual_spring(), List.filled(each(0, 1), 5.0), risk) fails :bad_risk
+}
+
+test "a range is refused for bad forecasts, even in a season that hasn't passed" {
+  correction = spring_with_frosts(each(12, 13))
+  expect ranges(correction, [5.0, each(-99.9, 200.001, F64.nan())]) fails :bad_forecast(1)
+  expect correction.ranges(april_10(each(0, 2)), [5.0], 10) fails :sizes_differ
+  expect ranges(correction, []).is_empty()
+}
+
+test "a correction of rain gives no range, whatever else is wrong" {
+  forecasts = List.filled(each(0, 1), each(5.0, -5.0))
+  expect ranges(rainy_spring(), forecasts, each(10, 0)) fails :not_temperature
 }

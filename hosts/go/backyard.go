@@ -56,6 +56,7 @@ var (
 
 	ErrNotTemperature = errors.New("backyard: a correction of rain gives no chances or ranges")
 	ErrBadLevel       = errors.New("backyard: the level has to be from -95 to 200")
+	ErrBadRisk        = errors.New("backyard: the risk has to be from 1 to 49")
 )
 
 // Correction is what was learned about one quantity. It never changes, so any number of goroutines
@@ -173,6 +174,49 @@ func (c *Correction) Chances(
 	return chances, nil
 }
 
+// Range says how cold and how warm it may well get.
+type Range struct {
+	Known     bool // It's false in a season that hasn't passed, and then the ends mean nothing.
+	Low, High float64
+}
+
+// Ranges returns each raw forecast's range, for the date at the same index. The risk is the
+// percentage of outcomes to leave out at each end, from 1 to 49. It changes no forecast. Ask before
+// Apply rewrites them.
+func (c *Correction) Ranges(dates []time.Time, forecasts []float64, risk int) ([]Range, error) {
+	if c == nil || c.handle == nil {
+		return nil, ErrNotLearned
+	}
+	defer runtime.KeepAlive(c.handle)
+
+	days, err := toDates(dates)
+	if err != nil {
+		return nil, err
+	}
+
+	var result C.backyard_LikelyRangeOrNoneListOrProblem
+	err = call(func() C.backyard_TryStatus {
+		return C.backyard_try_Correction_ranges(
+			nil, c.handle, days, toValues(forecasts), C.int64_t(risk), &result)
+	})
+	if err != nil {
+		return nil, err
+	}
+	if result.kind != C.backyard_LikelyRangeOrNoneListOrProblem_ok {
+		return nil, toError((*C.backyard_Problem)(unsafe.Pointer(&result.anon0)))
+	}
+
+	list := (*C.backyard_LikelyRangeOrNoneList)(unsafe.Pointer(&result.anon0))
+	defer C.backyard_drop_LikelyRangeOrNoneList(list)
+	ranges := make([]Range, list.size)
+	for i, ends := range unsafe.Slice(list.data, list.size) {
+		if ends.is_some {
+			ranges[i] = Range{Known: true, Low: float64(ends.value.low), High: float64(ends.value.high)}
+		}
+	}
+	return ranges, nil
+}
+
 // call runs one call of the library, and returns an error if the library stopped it, as it does
 // for a Quantity that doesn't exist.
 func call(export func() C.backyard_TryStatus) error {
@@ -225,6 +269,8 @@ func toError(problem *C.backyard_Problem) error {
 		return ErrNotTemperature
 	case C.backyard_Problem_bad_level:
 		return ErrBadLevel
+	case C.backyard_Problem_bad_risk:
+		return ErrBadRisk
 	}
 	panic("backyard: the library has a Problem that this package doesn't know")
 }

@@ -116,3 +116,46 @@ func TestChancesAreRefused(t *testing.T) {
 		return c.Chances(dates, forecasts, 0)
 	})
 }
+
+func between(low, high float64) backyard.Range {
+	return backyard.Range{Known: true, Low: low, High: high}
+}
+
+func TestRangesComeInOrderAndChangeNoForecast(t *testing.T) {
+	dates := []time.Time{date(2027, 4, 10), date(2027, 6, 1), date(2027, 5, 31)}
+	raw := []float64{-95, 5, 5}
+	want := []backyard.Range{between(-100, -97), {Known: false}, between(0, 3)}
+
+	forecasts := slices.Clone(raw)
+	got, err := spring(t, scattered).Ranges(dates, forecasts, 10)
+	if err != nil || !slices.Equal(got, want) || !slices.Equal(forecasts, raw) {
+		t.Errorf("got %v and error %v, want %v, and the forecasts are %v", got, err, want, forecasts)
+	}
+}
+
+func TestARiskIsFrom1To49(t *testing.T) {
+	// A forecast of 3 is corrected to 0, so the narrowest range has to be told from an unknown one.
+	lows := spring(t, scattered)
+	for risk, want := range map[int]backyard.Range{1: between(-5, 3), 49: between(0, 0)} {
+		got, err := lows.Ranges(april10(1), []float64{3}, risk)
+		if err != nil || !slices.Equal(got, []backyard.Range{want}) {
+			t.Errorf("at %v, got %v and error %v, want %v", risk, got, err, want)
+		}
+	}
+
+	// The last two would pass for 10 in a narrower integer.
+	for _, risk := range []int{0, 50, -1, 266, math.MinInt + 10} {
+		got, err := lows.Ranges(april10(1), []float64{3}, risk)
+		if got != nil || err != backyard.ErrBadRisk {
+			t.Errorf("at %v, got %v and error %v", risk, got, err)
+		}
+	}
+}
+
+func TestRangesAreRefused(t *testing.T) {
+	expectRefusals(t, func(
+		c *backyard.Correction, dates []time.Time, forecasts []float64,
+	) ([]backyard.Range, error) {
+		return c.Ranges(dates, forecasts, 10)
+	})
+}
