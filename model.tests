@@ -3,7 +3,7 @@
 import random
 import time
 import ./amounts { Quantity }
-import ./backyard { Correction, Pair }
+import ./backyard { Correction, LikelyRange, Pair }
 import ./seasons { Season }
 import ./weather { date, years }
 
@@ -252,4 +252,84 @@ test "erratic rain reaches the whole correction, and both ways to the threshold 
   }
 
   expect whole >= 10 and after_a_loss >= 10 and with_few_dates >= 10
+}
+
+fn thousandths(value: F64) -> F64 { (value * 1000.0).round() }
+
+// A middle is a forecast as it's corrected, which the tests above check. It's in thousandths.
+fn plain_middle(correction: Correction, day: time.Date, forecast: F64) -> F64 {
+  var values = [forecast]
+  correction.apply([day], edit values)
+  thousandths(values[0])
+}
+
+fn plain_range(middle: F64, misses: [F64], risk: Int) -> (F64, F64) {
+  var outcomes = misses.map(miss => middle + miss).sorted()
+  for _ in 0..misses.size * risk / 100 {
+    _ = outcomes.remove(0)
+    _ = outcomes.pop()
+  }
+
+  (outcomes[0], outcomes[outcomes.size - 1])
+}
+
+fn expect_same_answers(history: [Pair], season: Season, seed: Int) {
+  correction = Correction.learn(:temperature, history)
+  (learning, withheld) = plain_split(history, season)
+  misses =
+    learning.map(it => thousandths(it.reading) - plain_middle(correction, it.date, it.forecast))
+  has_enough = plain_days(learning) >= 20 and plain_days(withheld) >= 20
+  tested = withheld.filter(_ => has_enough)
+  held = tested.count(it => {
+    (low, high) = plain_range(plain_middle(correction, it.date, it.forecast), misses, 10)
+    low <= thousandths(it.reading) <= high
+  })
+
+  passed = has_enough and F64(held) / F64(tested.size) >= 0.6
+  report = correction.report(season)
+  expect (report.ranges_passed, report.ranges_held, report.ranges_tested)
+    == (passed, held, tested.size)
+
+  var rng = random.new(seed)
+  day = date(2030, Int(season) * 3 + 1, 15)
+  for _ in 0..20 {
+    (forecast, risk) = (F64(rng.between(-60, 60)) / 4.0, rng.between(1, 49))
+    level = forecast + F64(rng.between(-12, 12)) / 4.0
+    chance = correction.chances([day], [forecast], level)[0]
+    range = correction.ranges([day], [forecast], risk)[0]
+    if not passed {
+      expect chance is none and range is none
+      continue
+    }
+
+    middle = plain_middle(correction, day, forecast)
+    expect chance
+      == F64(misses.count(miss => middle + miss <= thousandths(level))) / F64(misses.size)
+    (low, high) = plain_range(middle, misses, risk)
+    expect range == LikelyRange { low: low / 1000.0, high: high / 1000.0 }
+  }
+}
+
+// Each month has a bias of its own, so that a withheld one may fall outside its ranges.
+fn drifting_lows(seed: Int) -> List<Pair> {
+  var rng = random.new(seed)
+  most = seed % 4 * 2
+  drifts = List.filled_by(24, _ => F64(rng.between(-most, most)) / 4.0)
+  lowered(:temperature, odd_history(:temperature, seed), 12.0).map(pair => {
+    Pair { ..pair, reading: pair.reading + drifts[month_number(pair) % 24] }
+  })
+}
+
+test "chances and ranges agree with the plain version" {
+  seed = each(0..60)
+  expect_same_answers(repeated(drifting_lows(seed), each(0, 2)), each(Season.all), seed)
+}
+
+test "drifting lows pass and fail, both with a correction and without" {
+  reports = List
+    .filled_by(60, seed => Correction.learn(:temperature, drifting_lows(seed)))
+    .flat_map(correction => Season.all.map(season => correction.report(season)))
+  verdict = each(backyard.Verdict.applied, backyard.Verdict.no_better)
+  passed = each(true, false)
+  expect reports.count(it => it.verdict == verdict and it.ranges_passed == passed) >= 5
 }

@@ -2,7 +2,7 @@
 import time { Date }
 import ./backyard { Correction, LikelyRange, Pair }
 import ./seasons { Season }
-import ./weather { date, month_of }
+import ./weather { date, frost_hollow, month_of, years }
 
 // A month of forecasts of 5, which are corrected to 2, and then miss by -5 to 3.
 const scattered: List<(Size, F64, F64)> = [
@@ -183,4 +183,34 @@ test "a range is refused for bad forecasts, even in a season that hasn't passed"
 test "a correction of rain gives no range, whatever else is wrong" {
   forecasts = List.filled(each(0, 1), each(5.0, -5.0))
   expect ranges(rainy_spring(), forecasts, each(10, 0)) fails :not_temperature
+}
+
+test "it warns of frosts that the corrected low missed, in years that it never saw" {
+  correction = Correction.learn(:temperature, frost_hollow(each(0..5), years(2020, 2022)))
+  nights = frost_hollow(9, years(2023, 2032))
+  (dates, forecasts) = (nights.map(pair => pair.date), nights.map(pair => pair.forecast))
+  var lows = copy forecasts, surprises = 0, warned = 0, expected_frosts = 0.0
+  correction.apply(dates, edit lows)
+  for at, answer in correction.chances(dates, forecasts, 0.0) {
+    chance = answer else panic("every season should pass")
+    expected_frosts += chance
+    if lows[at] > 0.0 and nights[at].reading <= 0.0 {
+      surprises += 1
+      if chance >= 0.05 { warned += 1 }
+    }
+  }
+
+  expect surprises >= 20 and warned > surprises * 3 / 4
+  expect (expected_frosts / F64(nights.count(pair => pair.reading <= 0.0)) - 1.0).abs() < 0.1
+}
+
+test "about 80% of the nights are in range at a risk of 10, in years that it never saw" {
+  correction = Correction.learn(:temperature, frost_hollow(each(0..5), years(2020, 2022)))
+  nights = frost_hollow(9, years(2023, 2032))
+  held = nights.count(night => {
+    correction.ranges([night.date], [night.forecast], 10) is [some(range)]
+      and range.low <= night.reading <= range.high
+  })
+
+  expect 75 <= held * 100 / nights.size < 85
 }

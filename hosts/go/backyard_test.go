@@ -196,6 +196,7 @@ func TestGoroutinesShareACorrectionWhileOthersAreCollected(t *testing.T) {
 				}
 				runtime.GC()
 				expectApplied(t, &shared, dates, []float64{5}, []float64{2})
+				expectCertain(t, &shared, dates, []float64{5}, []float64{2})
 				expectApplied(t, own, dates, []float64{5}, []float64{3})
 			}
 		}()
@@ -207,9 +208,11 @@ func TestAMillionDays(t *testing.T) {
 	pairs := history(1_000_000, coldSpring)
 	lows := learn(t, backyard.Temperature, pairs)
 	dates, forecasts := make([]time.Time, len(pairs)), make([]float64, len(pairs))
+	readings := make([]float64, len(pairs))
 	for i, pair := range pairs {
-		dates[i], forecasts[i] = pair.Date, pair.Forecast
+		dates[i], forecasts[i], readings[i] = pair.Date, pair.Forecast, pair.Reading
 	}
+	expectCertain(t, lows, dates, forecasts, readings)
 	if err := lows.Apply(dates, forecasts); err != nil {
 		t.Fatal(err)
 	}

@@ -159,3 +159,24 @@ func TestRangesAreRefused(t *testing.T) {
 		return c.Ranges(dates, forecasts, 10)
 	})
 }
+
+// expectCertain asks both questions of a correction that has never missed.
+func expectCertain(t *testing.T, c *backyard.Correction, dates []time.Time, raw, want []float64) {
+	t.Helper()
+	chances, chancesErr := c.Chances(dates, raw, 0)
+	ranges, rangesErr := c.Ranges(dates, raw, 10)
+	if len(chances) != len(want) || len(ranges) != len(want) {
+		t.Errorf("got too few answers, and errors %v and %v", chancesErr, rangesErr)
+		return
+	}
+	for i, low := range want {
+		chance := known(0)
+		if low <= 0 {
+			chance = known(1)
+		}
+		if chances[i] != chance || ranges[i] != between(low, low) {
+			t.Errorf("at %d, got %v and %v for a certain %v", i, chances[i], ranges[i], low)
+			return
+		}
+	}
+}
