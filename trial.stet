@@ -93,6 +93,13 @@ pub fn Trial.run(quantity: Quantity, entries: [Entry]) -> Trial {
       and not beats_raw(Mapping.threshold_only(min(learned, threshold_ceiling(outside))), tested)
   }
 
+  // The misses are those of the other months alone, and their ranges are tested on these.
+  claim if has_enough and quantity is :temperature {
+    is_range_test(result, Spread.learn(result.winner, outside.map(entry => entry.sample)), tested)
+  } else {
+    result.spread is none and result.ranges_tested == 0 and result.ranges_held == 0
+  }
+
   withheld_months = months_to_withhold(entries.map(entry => entry.date.year_month()))
   withheld = entries.filter(entry => withheld_months.has(entry.date.year_month()))
   learning = entries.filter(entry => not withheld_months.has(entry.date.year_month()))
@@ -125,8 +132,23 @@ pub fn Trial.run(quantity: Quantity, entries: [Entry]) -> Trial {
   }
 }
 
+// Says that a trial counted the ranges that held, and kept the spread just if 60% of them did.
+spec fn is_range_test(trial: Trial, learned: Spread, samples: [Sample]) -> Bool {
+  held = samples.count(sample => holds(learned, trial.winner, sample))
+  trial.ranges_tested == samples.size
+    and trial.ranges_held == held
+    and identical(trial.spread, if held * 5 >= samples.size * 3 { some(learned) } else { none })
+}
+
+spec fn holds(learned: Spread, winner: Mapping?, sample: Sample) -> Bool {
+  (low, high) = learned.range(middle_of(winner, sample.forecast), 10)
+  not (sample.reading < low or sample.reading > high)
+}
+
 // Counts the samples whose reading is within the range of their forecast.
 fn count_held(learned: Spread, winner: Mapping?, samples: [Sample]) -> Size {
+  claim result == samples.count(sample => holds(learned, winner, sample))
+
   samples.count(sample => {
     (low, high) = learned.range(middle_of(winner, sample.forecast), tested_risk)
     low <= sample.reading <= high
