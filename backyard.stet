@@ -42,7 +42,7 @@ export fn Correction.learn(quantity: Quantity, history: [Pair]) -> Correction fa
     is_first_invalid(quantity, history, at) and quantity.accepts_forecast(history[at].forecast)
   }
 
-  claim never fails :sizes_differ
+  claim never fails :sizes_differ | :not_temperature | :bad_level | :bad_risk
   claim if succeeds { result.quantity == quantity }
   claim if succeeds {
     every season: Season {
@@ -126,7 +126,7 @@ export fn Correction.apply(self, dates: [Date], edit forecasts: [F64]) fails Pro
     given.find_where(it => not @quantity.accepts_forecast(it)) is some(first) and first == at
   }
 
-  claim never fails :bad_reading(_)
+  claim never fails :bad_reading(_) | :not_temperature | :bad_level | :bad_risk
   claim if fails { identical(forecasts, given) }
   claim if succeeds {
     every at, date in dates { identical(forecasts[at], @corrected(date, given[at])) }
@@ -143,6 +143,14 @@ fn Correction.check_forecasts(self, dates: [Date], forecasts: [F64]) fails Probl
   }
 }
 
+spec fn Correction.accepts(self, dates: [Date], forecasts: [F64]) -> Bool {
+  dates.size == forecasts.size and forecasts.all(it => @quantity.accepts_forecast(it))
+}
+
+spec fn Correction.is_first_refused(self, forecasts: [F64], at: Int) -> Bool {
+  forecasts.find_where(it => not @quantity.accepts_forecast(it)) is some(first) and first == at
+}
+
 fn Correction.corrected(self, date: Date, forecast: Value) -> F64 {
   raw = @quantity.raw(forecast)
   winner = @trial(Season.of(date)).winner else return raw
@@ -153,6 +161,19 @@ fn Correction.corrected(self, date: Date, forecast: Value) -> F64 {
 // at the same index. It's none if that date's season hasn't passed the test of its ranges.
 export fn Correction.chances(self, dates: [Date], forecasts: [F64], level: F64) -> List<F64?>
     fails Problem {
+  spec is_asked_well = @quantity is :temperature and -95.0 <= level <= 200.0
+
+  claim succeeds == (is_asked_well and @accepts(dates, forecasts))
+  claim (fails :not_temperature) == (@quantity is :rain)
+  claim (fails :bad_level) == (@quantity is :temperature and not is_asked_well)
+  claim (fails :sizes_differ) == (is_asked_well and dates.size != forecasts.size)
+  claim if fails :bad_forecast(at) { @is_first_refused(forecasts, at) }
+  claim never fails :bad_reading(_) | :bad_risk
+  claim if succeeds {
+    result.size == dates.size
+      and every at, date in dates { identical(result[at], @chance(date, forecasts[at], level)) }
+  }
+
   if @quantity is not :temperature { fail :not_temperature }
   if not @quantity.accepts_reading(level) { fail :bad_level }
   @check_forecasts(dates, forecasts)
@@ -172,6 +193,19 @@ pub data LikelyRange { low: F64, high: F64 }
 // outcomes to leave out at each end. It's none if that date's season hasn't passed.
 export fn Correction.ranges(self, dates: [Date], forecasts: [F64], risk: Int) -> List<LikelyRange?>
     fails Problem {
+  spec is_asked_well = @quantity is :temperature and 1 <= risk <= 49
+
+  claim succeeds == (is_asked_well and @accepts(dates, forecasts))
+  claim (fails :not_temperature) == (@quantity is :rain)
+  claim (fails :bad_risk) == (@quantity is :temperature and not is_asked_well)
+  claim (fails :sizes_differ) == (is_asked_well and dates.size != forecasts.size)
+  claim if fails :bad_forecast(at) { @is_first_refused(forecasts, at) }
+  claim never fails :bad_reading(_) | :bad_level
+  claim if succeeds {
+    result.size == dates.size
+      and every at, date in dates { identical(result[at], @range(date, forecasts[at], risk)) }
+  }
+
   if @quantity is not :temperature { fail :not_temperature }
   accepted = Risk.of(risk) else fail :bad_risk
   @check_forecasts(dates, forecasts)
@@ -222,6 +256,8 @@ export fn Correction.report(self, season: Season) -> Report {
   claim (result.verdict is :no_better) == (own.winner is none and own.errors is not none)
   claim result.is_threshold_only == (own.winner is some(winner) and winner.is_threshold_only())
   claim result.learning_days == own.learning_days and result.withheld_days == own.withheld_days
+  claim result.ranges_passed == (own.spread is not none)
+  claim result.ranges_tested == own.ranges_tested and result.ranges_held == own.ranges_held
   claim result.withheld_months == own.withheld_months.keys()
   claim if own.errors is some(sums) {
     identical(result.raw_error, some(mean(sums.raw, sums.samples)))

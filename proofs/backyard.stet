@@ -1,4 +1,4 @@
-// A lemma for the claims on how many days a season has.
+// Lemmas for the claims on how many days a season has, and on the order of its answers.
 part of backyard
 
 proof fn same_dates_split_alike(pairs: [Pair], entries: [Entry], months: Set<YearMonth>) {
@@ -12,5 +12,16 @@ proof fn same_dates_split_alike(pairs: [Pair], entries: [Entry], months: Set<Yea
 
   if pairs.size > 0 {
     same_dates_split_alike(pairs[..pairs.size - 1], entries[..pairs.size - 1], months)
+  }
+}
+
+proof fn middles_keep_order(winner: mapping.Mapping?, low: Value, high: Value) {
+  require low <= high
+
+  claim middle_of(winner, to_amount(low)) <= middle_of(winner, to_amount(high))
+
+  amounts.to_amount_keeps_order(low, high)
+  if winner is some(applied) {
+    mapping.mapping_never_falls(applied, to_amount(low), to_amount(high))
   }
 }
