@@ -17,14 +17,14 @@ go run ./demo
 The demo learns from three years of made-up weather, and ends with this:
 
 ```
-The week ahead       low, °C       rain, mm
-  Mon Apr 06      8.4 ->  6.5    6.5 ->  5.0
-  Tue Apr 07      6.1 ->  3.8    0.4 ->  0.0
-  Wed Apr 08      2.9 -> -1.2    0.0 ->  0.0   frost
-  Thu Apr 09      1.8 -> -2.6    0.2 ->  0.0   frost
-  Fri Apr 10      4.6 ->  1.5    0.7 ->  0.0
-  Sat Apr 11      7.7 ->  5.4    3.1 ->  2.4
-  Sun Apr 12     11.2 ->  9.9   14.0 -> 10.8
+The week ahead       low, °C       rain, mm    chance of frost    likely range
+  Mon Apr 06      8.4 ->  6.5    6.5 ->  5.0                0%     5.2 to  7.8
+  Tue Apr 07      6.1 ->  3.8    0.4 ->  0.0                0%     2.5 to  5.1
+  Wed Apr 08      2.9 -> -1.2    0.0 ->  0.0               89%    -2.5 to  0.1   frost
+  Thu Apr 09      1.8 -> -2.6    0.2 ->  0.0              100%    -3.9 to -1.3   frost
+  Fri Apr 10      4.6 ->  1.5    0.7 ->  0.0                8%     0.2 to  2.8
+  Sat Apr 11      7.7 ->  5.4    3.1 ->  2.4                0%     4.1 to  6.7
+  Sun Apr 12     11.2 ->  9.9   14.0 -> 10.8                0%     8.6 to 11.2
 ```
 
 ## Use it from your daemon

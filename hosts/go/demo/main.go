@@ -1,5 +1,6 @@
 // Command demo does what a weather daemon would, with made-up weather in place of its sensors and
 // downloads. It learns from three years of history, and corrects the coming week.
+// It also shows each night's chance of frost, and its likely range.
 package main
 
 import (
@@ -74,6 +75,16 @@ func printWeek(out io.Writer, today time.Time, lows, rain *backyard.Correction) 
 		dates = append(dates, today.AddDate(0, 0, day))
 	}
 
+	// Both questions are about raw forecasts.
+	chances, err := lows.Chances(dates, regionalLows, 0)
+	if err != nil {
+		return err
+	}
+	ranges, err := lows.Ranges(dates, regionalLows, 10)
+	if err != nil {
+		return err
+	}
+
 	// Apply overwrites its input, and the next Learn will need the raw forecasts, so keep those.
 	yardLows, yardRain := slices.Clone(regionalLows), slices.Clone(regionalRain)
 	if err := lows.Apply(dates, yardLows); err != nil {
@@ -83,14 +94,29 @@ func printWeek(out io.Writer, today time.Time, lows, rain *backyard.Correction) 
 		return err
 	}
 
-	fmt.Fprintln(out, "The week ahead       low, °C       rain, mm")
+	fmt.Fprintln(out, "The week ahead       low, °C       rain, mm    chance of frost    likely range")
 	for day, date := range dates {
 		fmt.Fprintf(out, "  %s    %5.1f -> %4.1f   %4.1f -> %4.1f", date.Format("Mon Jan 02"),
 			regionalLows[day], yardLows[day], regionalRain[day], yardRain[day])
+		fmt.Fprintf(out, "   %15s    %12s", formatChance(chances[day]), formatRange(ranges[day]))
 		if yardLows[day] <= 0 {
 			fmt.Fprint(out, "   frost")
 		}
 		fmt.Fprintln(out)
 	}
 	return nil
+}
+
+func formatChance(chance backyard.Chance) string {
+	if !chance.Known {
+		return "unknown"
+	}
+	return fmt.Sprintf("%.0f%%", 100*chance.Value)
+}
+
+func formatRange(ends backyard.Range) string {
+	if !ends.Known {
+		return "unknown"
+	}
+	return fmt.Sprintf("%4.1f to %4.1f", ends.Low, ends.High)
 }
