@@ -2,8 +2,9 @@
 A library for Go programs that corrects regional forecasts from a home station's readings. Give it
 past forecasts paired with your readings. For each season it matches the two distributions, learns
 below which forecast a day stays dry, and tests the result on months that it withheld. It then
-rewrites new forecasts in place, in the seasons where it beat the raw forecast. Sensors, downloads
-and storage stay with your program.
+rewrites new forecasts in place, in the seasons where it beat the raw forecast. For temperatures it
+also gives the chance of frost, and how cold or warm it may well get. Sensors, downloads and storage
+stay with your program.
 
 ## Build and run
 You need Go 1.24 or later, and a C compiler for cgo.
@@ -60,6 +61,20 @@ func main() {
 
 	forecasts := []float64{2, 6.5}
 	dates := []time.Time{time.Now(), time.Now().AddDate(0, 0, 1)}
+
+	// Ask first, while the forecasts are still raw.
+	chances, err := lows.Chances(dates, forecasts, 0) // A level of 0 °C is frost.
+	if err != nil {
+		log.Fatal(err)
+	}
+	ranges, err := lows.Ranges(dates, forecasts, 10) // Leave out 10% at each end.
+	if err != nil {
+		log.Fatal(err)
+	}
+	if chances[0].Known && ranges[0].Known {
+		fmt.Println(chances[0].Value, ranges[0].Low, ranges[0].High) // 1 -1 -1
+	}
+
 	if err := lows.Apply(dates, forecasts); err != nil {
 		log.Fatal(err)
 	}
@@ -88,6 +103,26 @@ func main() {
 - There's nothing to save or close. Ten years of days take under a millisecond to learn, so learn
   again at startup and whenever the history grows. Goroutines may share a correction.
 
+### Chances and ranges
+A forecast's **middle** is its corrected value, or the raw one if the correction was no better. Each
+pair that its season learned from has a **miss**, which is the reading minus that pair's middle. A
+new forecast's **outcomes** are its middle plus each of those misses.
+
+- `Chances` gives the share of the outcomes that are at or below a level, from 0 to 1. The level has
+  to be from -95 to 200. For frost it's 0 in °C, or 32 in °F.
+- `Ranges` leaves out a percentage of the outcomes at each end, and gives the lowest and the highest
+  that remain. That risk has to be from 1 to 49.
+- **Ask before `Apply` rewrites the forecasts,** or ask about a raw copy. Neither question changes
+  them, but a forecast that's already corrected would be corrected again, with no error.
+- **Look at `Known` first.** It's false if the date's season has too little history, or if fewer
+  than 60% of its withheld pairs were within their range at a risk of 10. The answer's numbers are
+  then left at 0, which doesn't mean that the night is safe. A report has `RangesPassed`,
+  `RangesTested` and `RangesHeld`, and a season that fails keeps its correction.
+- **A chance of 0 or 1 only means that no past miss was large enough.** It isn't a promise, least of
+  all after a short history.
+- A correction of rain refuses both questions with `ErrNotTemperature`. A bad level gets
+  `ErrBadLevel` and a bad risk `ErrBadRisk`. Dates and forecasts are refused as `Apply` refuses them.
+
 ## What's proved
 These hold for every input to the Stet library. It rounds values to thousandths of a unit before it
 learns from them or corrects them, and the counts and errors here are of those rounded values.
@@ -106,6 +141,20 @@ Of your forecasts:
   corrected, a forecast at or below the reported dry threshold becomes exactly zero.
 - Where a report says that only the threshold is applied, a forecast above it keeps its amount.
 
+Of chances and ranges:
+- You get an answer for each date, in order, and it's known exactly when its season's report says
+  that it passed.
+- A season passes exactly when it's of temperatures, has 20 days to learn from and 20 withheld, and
+  at least 60% of its withheld pairs are within their range at a risk of 10. Its report gives both
+  counts, which are 0 if there was no such test.
+- The misses are those of the learning pairs, one for each, and none is from a withheld month. A
+  middle is the corrected forecast, or the rounded raw one where no correction is applied.
+- A chance is the share of the outcomes at or below the level. It's 0 only if none is, and 1 only if
+  all are. A range's ends are the lowest and the highest outcomes once n × risk / 100 of the n,
+  rounded down, are left out at each end.
+- For the same date, a higher forecast never gives a higher chance or lowers either end of the
+  range. A higher level never gives a lower chance, and a smaller risk never narrows the range.
+
 Of what's learned:
 - Each season learns from its own months, and withholds the 2nd, 6th, 10th and so on of those that
   have any history. A past rain forecast below zero counts as zero.
@@ -121,22 +170,26 @@ Of what's learned:
   applied, and its withheld months, oldest first.
 
 Of bad input:
-- The library refuses a call exactly when a value is NaN or outside the ranges in NOTES.md, or when
-  the arrays' sizes differ. It then changes no forecast, and names the first bad value if that was
+- The library refuses a call exactly when a value is NaN or outside the ranges in NOTES.md, when the
+  arrays' sizes differ, or when a correction of rain is asked for chances or ranges. It then changes
+  no forecast and says which it was, with the index of the first bad forecast or reading if that was
   the cause.
 - It never panics, though it can run out of memory.
 
-The proofs stop at the library's three calls, and take Stet's standard library as correct. They
-don't show that a correction which won its test will help with future weather.
+The proofs stop at the library's five calls, and take Stet's standard library as correct. They
+don't show that a correction which won its test will help with future weather, or that frost will
+come as often as its chance says.
 
 ## What's only tested
-- That the method works: it finds made-up frost hollows and drizzle in years that it never saw. It
-  hasn't been tried on a real station's records.
+- That the method works: it finds made-up frost hollows and drizzle in years that it never saw. In
+  such years its chances add up to about the number of frosts, and about 80% of nights are within
+  their range at a risk of 10. It hasn't been tried on a real station's records.
 - The division that turns a report's errors into means. The sums and the count are proved, and the
   corrected sum is that of the last correction tried.
 - That a history's order doesn't matter.
 - The Go package. It reads each date in its own location, checks the dates at run time, and converts
-  values, errors and reports. Its tests include concurrent calls and a million days of history.
+  values, answers, errors and reports. Its tests include concurrent calls and a million days of
+  history.
 
 The tests also compare the whole library with a slow, plain version, on short and gappy histories.
 To check everything, run `stet prove --thorough` and then `stet test --thorough --scripts`.
