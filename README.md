@@ -121,7 +121,7 @@ new forecast's **outcomes** are its middle plus each of those misses.
 - **A chance of 0 or 1 only means that no past miss was large enough.** It isn't a promise, least of
   all after a short history.
 - A correction of rain refuses both questions with `ErrNotTemperature`. A bad level gets
-  `ErrBadLevel` and a bad risk `ErrBadRisk`. Dates and forecasts are refused as `Apply` refuses them.
+  `ErrBadLevel` and a bad risk `ErrBadRisk`. Dates and forecasts are refused as by `Apply`.
 
 ## What's proved
 These hold for every input to the Stet library. It rounds values to thousandths of a unit before it
