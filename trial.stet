@@ -116,6 +116,7 @@ pub fn Trial.run(quantity: Quantity, entries: [Entry]) -> Trial {
 
   // The winner isn't fitted again to the whole history, since that mapping would be untested.
   samples = withheld.map(entry => entry.sample)
+  prove identical(samples, tested)
   (winner, errors) = try_in_turn(candidates(quantity, learning), samples)
   if quantity is :rain { return Trial { ..untested, errors, winner } }
 
@@ -225,6 +226,7 @@ fn try_in_turn(mappings: [Mapping], samples: [Sample]) -> (Mapping?, Errors) {
   proved require mappings.size > 0
 
   claim is_outcome(result.0, result.1, mappings, samples)
+  claim result.1.raw == raw_error(samples) and result.1.samples == samples.size
 
   var at = 0
   loop {
@@ -250,7 +252,7 @@ spec fn is_outcome(
 }
 
 fn measure(candidate: Mapping, samples: [Sample]) -> Errors {
-  claim result.raw == raw_error(samples)
+  claim result.raw == raw_error(samples) and result.samples == samples.size
   claim result.corrected == corrected_error(candidate, samples)
 
   var raw: i128 = 0, corrected: i128 = 0
