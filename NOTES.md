@@ -1,7 +1,11 @@
 # Notes
 
 ## Open questions about the spec
-None.
+- **Should a forecast below the storm level ever be corrected to more than the level?** The ticket
+  says that it's corrected as before, but that can break rule 3. In a yard that gets twice its
+  forecast, with a level of 20, 15 would become 30 while 20 stayed 20. For now such a result stops
+  at the level, so both give 20. The other way to keep rule 3 is to raise the storms to match, but
+  then they wouldn't keep their amounts.
 
 ## Rules that must always hold
 1. My forecast is only changed by a correction that beat the raw forecast on withheld months. That
@@ -19,6 +23,8 @@ None.
    range. A higher level never gives a lower chance, and a smaller risk never narrows the range.
 10. Asking for a chance or a range changes none of my forecasts, and the test of a season's ranges
     has no effect on its correction.
+11. A forecast at or above my storm level is never played down, beyond rounding.
+12. Without a storm level, no forecast counts as a storm, in an answer or in a report.
 
 ## Other rules
 - The seasons are December to February, March to May, June to August and September to November.
@@ -36,7 +42,8 @@ None.
   the learned threshold or the fifth highest forecast, whichever is lower.
 - A whole correction that wins is applied unchanged, so storms that missed may shrink the next one
   through its curve. Take a June with six dates above the threshold, two of them missed forecasts of
-  25 mm, and a July of dry drizzle. The curve wins on the drizzle alone, and 25 becomes 2.
+  25 mm, and a July of dry drizzle. The curve wins on the drizzle alone, and 25 becomes 2, unless
+  there's a storm level of 25 or less.
 - Forecasts are rounded to thousandths before they're compared, with the threshold alone too. So
   0.4004 is dry under a threshold of 0.4, and the fifth highest is of rounded forecasts.
 - A report's corrected error is that of the last correction that was tried.
@@ -51,6 +58,23 @@ None.
   or a rain reading below 0. One value outside its range, or one NaN, refuses the whole call, and
   the error gives its index. Corrected results have no such limit.
 - A date has to be in the years 0 to 9999, and can't be Go's zero time.
+
+### Storm levels
+- A correction of rain may have one storm level, for all seasons. Where a season is corrected, a raw
+  forecast at or above the level keeps its amount, to the nearest thousandth. Both are rounded to
+  thousandths before they're compared. In other seasons the level changes nothing.
+- A forecast below the level is corrected as it would be with no level, by whichever correction won,
+  but never to more than the level.
+- Storms are learned from like any other day, and the level doesn't change which corrections are
+  tried, or their order. Their test scores each withheld forecast as it would be given, so a level
+  can change the errors, the verdict and which correction wins.
+- If the level is at or below the dry threshold, storms still keep their amounts. The report then
+  gives a threshold of a thousandth below the rounded level, which is the highest forecast that
+  becomes zero. So rules 5 and 11 both hold.
+- A storm level has to be from 0.001 to 900 before it's rounded, and is refused for temperatures,
+  even with an empty history. No correction comes with an error.
+- If learning has several faults, the error is for the first of these: a date, a storm level for
+  temperatures, the level's range, and a forecast or a reading.
 
 ### Chances and ranges
 - A forecast's middle is its corrected value, or where the verdict is "no better", the raw forecast
