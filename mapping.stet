@@ -12,9 +12,17 @@ pub data Sample { forecast: Amount, reading: Amount }
 
 pub spec fn Sample.could_be_rain(self) -> Bool { @forecast >= 0 and @reading >= 0 }
 
-// Only rain has a dry threshold. A forecast that's at or below it means a dry day. Rain may have
-// the threshold alone, with no curve, and then a higher forecast keeps its amount.
-pub type Mapping { pub readonly dry_threshold: Amount?, curve: Curve? }
+// A forecast of rain that's at or above this is a storm, and keeps its amount. It's in thousandths.
+pub type StormLevel = Int where 1 <= it <= 900_000
+
+// Only rain has a dry threshold. A forecast that's at or below it means a dry day, unless it's a
+// storm. Rain may have the threshold alone, with no curve, and then a higher forecast keeps its
+// amount.
+pub type Mapping {
+  pub readonly dry_threshold: Amount?,
+  curve: Curve?,
+  pub readonly storm_level: StormLevel? = none,
+}
   claim @dry_threshold is not none or @curve is not none
   claim if @dry_threshold is some(threshold) { threshold >= 0 }
   claim if @dry_threshold is some(threshold) and @curve is some(line) {
@@ -30,6 +38,18 @@ pub fn Mapping.threshold_only(threshold: Amount) -> Mapping {
 }
 
 pub fn Mapping.is_threshold_only(self) -> Bool { @curve is none }
+
+pub fn Mapping.with_storm_level(take self, storm_level: StormLevel?) -> Mapping {
+  Mapping { ..self, storm_level }
+}
+
+// Returns the dry threshold as it's applied. A storm is never dry, so this is below the storm
+// level.
+pub fn Mapping.applied_threshold(self) -> Amount? {
+  threshold = try @dry_threshold
+  level = @storm_level else return threshold
+  min(threshold, level - 1)
+}
 
 // Returns the whole correction, which has a curve.
 pub fn Mapping.fit(quantity: Quantity, samples: [Sample]) -> Mapping {
@@ -147,6 +167,15 @@ spec fn miscount(threshold: Int, forecasts: [Amount], dry_days: Int) -> Int {
 
 // Returns the corrected forecast, in thousandths.
 pub fn Mapping.at(self, forecast: Amount) -> Int {
+  level = @storm_level else return @ignoring_storms(forecast)
+  if forecast >= level { return forecast }
+
+  // Any more than the level would put this forecast above a higher one.
+  min(@ignoring_storms(forecast), level)
+}
+
+// Returns the corrected forecast as it would be with no storm level.
+pub fn Mapping.ignoring_storms(self, forecast: Amount) -> Int {
   claim if @dry_threshold is some(threshold) {
     result >= 0 and (forecast > threshold or result == 0)
   }

@@ -68,3 +68,22 @@ test "the threshold alone dries what's at or below it, and keeps the rest" {
   mapping = Mapping.threshold_only(400)
   expect [0, 400, 401, 900_000].map(forecast => mapping.at(forecast)) == [0, 0, 401, 900_000]
 }
+
+test "a storm keeps its amount, and a lower forecast is corrected" {
+  halving = fit(:rain, [0, 10_000], [0, 5000]).with_storm_level(8000)
+  expect [0, 4000, 7999, 8000, 900_000].map(forecast => halving.at(forecast))
+    == [0, 2000, 3999, 8000, 900_000]
+}
+
+test "a forecast below the storm level is never corrected to more than the level" {
+  doubling = fit(:rain, [0, 10_000], [0, 20_000]).with_storm_level(8000)
+  expect [3999, 4000, 4001, 7999, 8000, 8001].map(forecast => doubling.at(forecast))
+    == [7998, 8000, 8000, 8000, 8000, 8001]
+}
+
+test "the threshold that's applied is the highest dry forecast, and is below the storm level" {
+  (level, threshold) = each((1, 0), (399, 398), (400, 399), (401, 400), (900_000, 400))
+  mapping = Mapping.threshold_only(400).with_storm_level(level)
+  expect mapping.applied_threshold() == threshold
+  expect mapping.at(threshold) == 0 and mapping.at(threshold + 1) == threshold + 1
+}
