@@ -6,7 +6,7 @@ part rules, proofs/backyard
 
 import time { Date, YearMonth }
 import ./amounts { Quantity, Value, to_amount, to_float }
-import ./mapping { Sample }
+import ./mapping { Sample, StormLevel }
 import ./seasons { Season }
 import ./spread { Risk, middle_of }
 import ./trial { Entry, Trial }
@@ -23,6 +23,8 @@ pub type Problem =
   | not_temperature
   | bad_level
   | bad_risk
+  | not_rain
+  | bad_storm_level
 
 // What was learned about one quantity. It has a trial for each season, and never changes.
 pub type Correction { quantity: Quantity, trials: [Trial; 4] }
@@ -31,9 +33,19 @@ pub type Correction { quantity: Quantity, trials: [Trial; 4] }
   }
 
 // Learns a correction for each season, and tests it on withheld months. The history may be in any
-// order, and may have gaps or several pairs for a date.
-export fn Correction.learn(quantity: Quantity, history: [Pair]) -> Correction fails Problem {
-  claim succeeds == history.all(pair => is_valid(quantity, pair))
+// order, and may have gaps or several pairs for a date. Rain may have a storm level, and then a
+// forecast at or above it keeps its amount.
+export fn Correction.learn(
+  quantity: Quantity,
+  history: [Pair],
+  storm_level: F64? = none,
+) -> Correction fails Problem {
+  spec is_asked_well = storm_level is none
+    or quantity is :rain and storm_level is some(given) and 0.001 <= given <= 900.0
+
+  claim succeeds == (is_asked_well and history.all(pair => is_valid(quantity, pair)))
+  claim (fails :not_rain) == (quantity is :temperature and storm_level is not none)
+  claim (fails :bad_storm_level) == (quantity is :rain and not is_asked_well)
   claim if fails :bad_forecast(at) {
     is_first_invalid(quantity, history, at) and not quantity.accepts_forecast(history[at].forecast)
   }
@@ -46,10 +58,14 @@ export fn Correction.learn(quantity: Quantity, history: [Pair]) -> Correction fa
   claim if succeeds { result.quantity == quantity }
   claim if succeeds {
     every season: Season {
-      identical(result.trial(season), run_trial(quantity, history, season))
+      identical(
+        result.trial(season),
+        run_trial(quantity, history, season, to_storm_level(quantity, storm_level)),
+      )
     }
   }
 
+  level = to_storm_level(quantity, storm_level)
   for at, pair in history {
     if not quantity.accepts_forecast(pair.forecast) { fail :bad_forecast(at) }
     if not quantity.accepts_reading(pair.reading) { fail :bad_reading(at) }
@@ -58,12 +74,19 @@ export fn Correction.learn(quantity: Quantity, history: [Pair]) -> Correction fa
   Correction {
     quantity,
     trials: [
-      run_trial(quantity, history, :dec_to_feb),
-      run_trial(quantity, history, :mar_to_may),
-      run_trial(quantity, history, :jun_to_aug),
-      run_trial(quantity, history, :sep_to_nov),
+      run_trial(quantity, history, :dec_to_feb, level),
+      run_trial(quantity, history, :mar_to_may, level),
+      run_trial(quantity, history, :jun_to_aug, level),
+      run_trial(quantity, history, :sep_to_nov, level),
     ],
   }
+}
+
+fn to_storm_level(quantity: Quantity, storm_level: F64?) -> StormLevel? fails Problem {
+  given = try storm_level
+  if quantity is not :rain { fail :not_rain }
+  if not (0.001 <= given <= 900.0) { fail :bad_storm_level }
+  to_amount(given)
 }
 
 fn is_valid(quantity: Quantity, pair: Pair) -> Bool {
@@ -74,13 +97,21 @@ spec fn is_first_invalid(quantity: Quantity, history: [Pair], at: Int) -> Bool {
   history.find_where(pair => not is_valid(quantity, pair)) is some(first) and first == at
 }
 
-fn run_trial(quantity: Quantity, history: [Pair], season: Season) -> Trial {
+fn run_trial(
+  quantity: Quantity,
+  history: [Pair],
+  season: Season,
+  storm_level: StormLevel?,
+) -> Trial {
   proved require history.all(pair => is_valid(quantity, pair))
 
   // The trial is of this season's pairs, and all of them.
   spec own = history.filter(pair => Season.of(pair.date) == season)
 
-  claim identical(result, Trial.run(quantity, own.map(pair => to_entry(quantity, pair))))
+  claim identical(
+    result,
+    Trial.run(quantity, own.map(pair => to_entry(quantity, pair)), storm_level),
+  )
 
   // A few days of odd weather never decide a season, however many pairs they have.
   claim result.withheld_days
@@ -94,7 +125,7 @@ fn run_trial(quantity: Quantity, history: [Pair], season: Season) -> Trial {
   // Each pair that's kept was in the history, so it can be converted.
   prove every pair in in_season { is_valid(quantity, pair) }
   entries = in_season.map(pair => to_entry(quantity, pair))
-  tried = Trial.run(quantity, entries)
+  tried = Trial.run(quantity, entries, storm_level)
   proof same_dates_split_alike(own, entries, tried.withheld_months)
   tried
 }
@@ -126,7 +157,12 @@ export fn Correction.apply(self, dates: [Date], edit forecasts: [F64]) fails Pro
     given.find_where(it => not @quantity.accepts_forecast(it)) is some(first) and first == at
   }
 
-  claim never fails :bad_reading(_) | :not_temperature | :bad_level | :bad_risk
+  claim never fails :bad_reading(_)
+    | :not_temperature
+    | :bad_level
+    | :bad_risk
+    | :not_rain
+    | :bad_storm_level
   claim if fails { identical(forecasts, given) }
   claim if succeeds {
     every at, date in dates { identical(forecasts[at], @corrected(date, given[at])) }
@@ -168,7 +204,7 @@ export fn Correction.chances(self, dates: [Date], forecasts: [F64], level: F64) 
   claim (fails :bad_level) == (@quantity is :temperature and not is_asked_well)
   claim (fails :sizes_differ) == (is_asked_well and dates.size != forecasts.size)
   claim if fails :bad_forecast(at) { @is_first_refused(forecasts, at) }
-  claim never fails :bad_reading(_) | :bad_risk
+  claim never fails :bad_reading(_) | :bad_risk | :not_rain | :bad_storm_level
   claim if succeeds {
     result.size == dates.size
       and every at, date in dates { identical(result[at], @chance(date, forecasts[at], level)) }
@@ -200,7 +236,7 @@ export fn Correction.ranges(self, dates: [Date], forecasts: [F64], risk: Int) ->
   claim (fails :bad_risk) == (@quantity is :temperature and not is_asked_well)
   claim (fails :sizes_differ) == (is_asked_well and dates.size != forecasts.size)
   claim if fails :bad_forecast(at) { @is_first_refused(forecasts, at) }
-  claim never fails :bad_reading(_) | :bad_level
+  claim never fails :bad_reading(_) | :bad_level | :not_rain | :bad_storm_level
   claim if succeeds {
     result.size == dates.size
       and every at, date in dates { identical(result[at], @range(date, forecasts[at], risk)) }
@@ -235,7 +271,8 @@ pub data Report {
   raw_error: F64?,
   corrected_error: F64?,
 
-  // Where a correction of rain is applied, a forecast at or below this becomes exactly zero.
+  // Where a correction of rain is applied, a forecast at or below this becomes exactly zero. It's
+  // below any storm level.
   dry_threshold: F64?,
 
   // Says that only the threshold is applied, so that a higher forecast keeps its amount.
@@ -267,8 +304,8 @@ export fn Correction.report(self, season: Season) -> Report {
   }
 
   // Without this, the rule about dry days would hold of a report that gave too low a threshold.
-  claim if own.winner is some(winner) and winner.dry_threshold is some(learned) {
-    identical(result.dry_threshold, some(to_float(learned)))
+  claim if own.winner is some(winner) and winner.applied_threshold() is some(threshold) {
+    identical(result.dry_threshold, some(to_float(threshold)))
   }
 
   tried = @trial(season)
@@ -287,7 +324,7 @@ export fn Correction.report(self, season: Season) -> Report {
     withheld_months: tried.withheld_months.keys(),
     raw_error: tried.errors.map(errors => mean(errors.raw, errors.samples)),
     corrected_error: tried.errors.map(errors => mean(errors.corrected, errors.samples)),
-    dry_threshold: (tried.winner?.dry_threshold).map(threshold => to_float(threshold)),
+    dry_threshold: (tried.winner?.applied_threshold()).map(threshold => to_float(threshold)),
     is_threshold_only: tried.winner is some(winner) and winner.is_threshold_only(),
     ranges_passed: tried.spread is not none,
     ranges_tested: tried.ranges_tested,

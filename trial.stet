@@ -8,7 +8,7 @@ part proofs/trial
 import time { Date, YearMonth }
 import ./amounts { Amount, Quantity }
 import ./curve
-import ./mapping { Mapping, Sample }
+import ./mapping { Mapping, Sample, StormLevel }
 import ./seasons { months_to_withhold }
 import ./spread { Spread, middle_of }
 
@@ -46,7 +46,7 @@ pub type Trial {
   pub readonly spread: Spread? = none,
 }
 
-pub fn Trial.run(quantity: Quantity, entries: [Entry]) -> Trial {
+pub fn Trial.run(quantity: Quantity, entries: [Entry], storm_level: StormLevel? = none) -> Trial {
   proved require if quantity is :rain {
     every entry in entries { entry.sample.could_be_rain() }
   }
@@ -69,11 +69,12 @@ pub fn Trial.run(quantity: Quantity, entries: [Entry]) -> Trial {
     has_enough
       and beats_raw(winner, tested)
       and (winner.dry_threshold is not none) == (quantity is :rain)
+      and winner.storm_level == storm_level
   }
 
   // With enough days, the first candidate that beats the raw forecast always wins.
   claim if result.errors is some(sums) {
-    is_outcome(result.winner, sums, candidates(quantity, outside), tested)
+    is_outcome(result.winner, sums, candidates(quantity, outside, storm_level), tested)
   }
 
   // Four storms that missed can't raise the threshold to their own height, and if they're all
@@ -90,7 +91,11 @@ pub fn Trial.run(quantity: Quantity, entries: [Entry]) -> Trial {
   // Drizzle never stays where removing it would have beaten the raw forecast.
   claim if has_enough and quantity is :rain and result.winner is none {
     Mapping.fit(quantity, outside.map(entry => entry.sample)).dry_threshold is some(learned)
-      and not beats_raw(Mapping.threshold_only(min(learned, threshold_ceiling(outside))), tested)
+      and not beats_raw(
+        Mapping.threshold_only(min(learned, threshold_ceiling(outside)))
+          .with_storm_level(storm_level),
+        tested,
+      )
   }
 
   // The misses are those of the other months alone, and their ranges are tested on these.
@@ -117,7 +122,7 @@ pub fn Trial.run(quantity: Quantity, entries: [Entry]) -> Trial {
   // The winner isn't fitted again to the whole history, since that mapping would be untested.
   samples = withheld.map(entry => entry.sample)
   prove identical(samples, tested)
-  (winner, errors) = try_in_turn(candidates(quantity, learning), samples)
+  (winner, errors) = try_in_turn(candidates(quantity, learning, storm_level), samples)
   if quantity is :rain { return Trial { ..untested, errors, winner } }
 
   learned = Spread.learn(winner, learning.map(entry => entry.sample))
@@ -157,27 +162,30 @@ fn count_held(learned: Spread, winner: Mapping?, samples: [Sample]) -> Size {
 }
 
 // Returns the mappings to try, in order. For rain, the last is the threshold alone.
-fn candidates(quantity: Quantity, learning: [Entry]) -> List<Mapping> {
+fn candidates(quantity: Quantity, learning: [Entry], storm_level: StormLevel?) -> List<Mapping> {
   proved require count_days(learning) >= min_days
   proved require if quantity is :rain {
     every entry in learning { entry.sample.could_be_rain() }
   }
 
-  spec fitted = Mapping.fit(quantity, learning.map(entry => entry.sample))
+  spec fitted =
+    Mapping.fit(quantity, learning.map(entry => entry.sample)).with_storm_level(storm_level)
 
   claim if quantity is :temperature { identical(result, [fitted]) }
   claim if fitted.dry_threshold is some(threshold) {
     if days_reaching(learning, threshold + 1) >= 5 {
-      identical(result, [fitted, Mapping.threshold_only(threshold)])
+      identical(result, [fitted, Mapping.threshold_only(threshold).with_storm_level(storm_level)])
     } else {
-      identical(result, [Mapping.threshold_only(threshold_ceiling(learning))])
+      identical(result, [
+        Mapping.threshold_only(threshold_ceiling(learning)).with_storm_level(storm_level),
+      ])
     }
   }
 
-  whole = Mapping.fit(quantity, learning.map(entry => entry.sample))
+  whole = Mapping.fit(quantity, learning.map(entry => entry.sample)).with_storm_level(storm_level)
   learned = whole.dry_threshold else return [whole]
   ceiling = threshold_ceiling(learning)
-  alone = Mapping.threshold_only(min(learned, ceiling))
+  alone = Mapping.threshold_only(min(learned, ceiling)).with_storm_level(storm_level)
   if learned < ceiling { [whole, alone] } else { [alone] }
 }
 

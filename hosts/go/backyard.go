@@ -84,7 +84,8 @@ func Learn(quantity Quantity, history []Pair) (*Correction, error) {
 	slice := C.backyard_PairSlice{data: unsafe.SliceData(pairs), size: C.size_t(len(pairs))}
 	var result C.backyard_CorrectionOrProblem
 	err := call(func() C.backyard_TryStatus {
-		return C.backyard_try_Correction_learn(nil, C.backyard_Quantity(quantity), slice, &result)
+		return C.backyard_try_Correction_learn(
+			nil, C.backyard_Quantity(quantity), slice, C.backyard_F64OrNone{}, &result)
 	})
 	if err != nil {
 		return nil, err
