@@ -57,6 +57,9 @@ var (
 	ErrNotTemperature = errors.New("backyard: a correction of rain gives no chances or ranges")
 	ErrBadLevel       = errors.New("backyard: the level has to be from -95 to 200")
 	ErrBadRisk        = errors.New("backyard: the risk has to be from 1 to 49")
+
+	ErrNotRain       = errors.New("backyard: only a correction of rain can have a storm level")
+	ErrBadStormLevel = errors.New("backyard: the storm level has to be from 0.001 to 900")
 )
 
 // Correction is what was learned about one quantity. It never changes, so any number of goroutines
@@ -68,6 +71,17 @@ type Correction struct {
 // Learn learns a correction for each season, and tests it on withheld months. The history may be
 // in any order. Leave out the days on which the station wasn't working.
 func Learn(quantity Quantity, history []Pair) (*Correction, error) {
+	return learn(quantity, history, C.backyard_F64OrNone{})
+}
+
+// LearnWithStormLevel is like Learn, but a raw forecast at or above the level keeps its amount, to
+// the nearest thousandth, and a lower one is never corrected to more than the level. The quantity
+// has to be Rain, and the level from 0.001 to 900, in the same unit as the history.
+func LearnWithStormLevel(quantity Quantity, history []Pair, level float64) (*Correction, error) {
+	return learn(quantity, history, C.backyard_F64OrNone{is_some: true, value: C.double(level)})
+}
+
+func learn(quantity Quantity, history []Pair, stormLevel C.backyard_F64OrNone) (*Correction, error) {
 	pairs := make([]C.backyard_Pair, len(history))
 	for i, pair := range history {
 		date, ok := toDate(pair.Date)
@@ -85,7 +99,7 @@ func Learn(quantity Quantity, history []Pair) (*Correction, error) {
 	var result C.backyard_CorrectionOrProblem
 	err := call(func() C.backyard_TryStatus {
 		return C.backyard_try_Correction_learn(
-			nil, C.backyard_Quantity(quantity), slice, C.backyard_F64OrNone{}, &result)
+			nil, C.backyard_Quantity(quantity), slice, stormLevel, &result)
 	})
 	if err != nil {
 		return nil, err
@@ -272,6 +286,10 @@ func toError(problem *C.backyard_Problem) error {
 		return ErrBadLevel
 	case C.backyard_Problem_bad_risk:
 		return ErrBadRisk
+	case C.backyard_Problem_not_rain:
+		return ErrNotRain
+	case C.backyard_Problem_bad_storm_level:
+		return ErrBadStormLevel
 	}
 	panic("backyard: the library has a Problem that this package doesn't know")
 }

@@ -74,7 +74,7 @@ type Report struct {
 	RawError, CorrectedError float64
 
 	// A rain forecast at or below this becomes exactly zero. It's 0 unless the verdict is Applied,
-	// and means nothing for a temperature.
+	// and means nothing for a temperature. It's always below any storm level.
 	DryThreshold float64
 
 	// Only the dry threshold is applied, so a higher forecast keeps its amount, to the nearest
