@@ -42,7 +42,7 @@ fn plain_fit(quantity: Quantity, pairs: [Pair]) -> List<Point> {
 }
 
 // With the threshold alone, that's the only point.
-type Fit { points: List<Point>, is_threshold_only: Bool = false }
+type Fit { points: List<Point>, storm_level: F64?, is_threshold_only: Bool = false }
 
 // Returns the highest forecast of each date, highest first.
 fn plain_highs(pairs: [Pair]) -> List<F64> {
@@ -57,13 +57,22 @@ fn plain_highs(pairs: [Pair]) -> List<F64> {
 }
 
 // Returns the last correction that's tried.
-fn plain_last_tried(quantity: Quantity, learning: [Pair], withheld: [Pair]) -> Fit {
-  whole = Fit { points: plain_fit(quantity, learning) }
+fn plain_last_tried(
+  quantity: Quantity,
+  learning: [Pair],
+  withheld: [Pair],
+  storm_level: F64?,
+) -> Fit {
+  whole = Fit { points: plain_fit(quantity, learning), storm_level }
   if quantity is :temperature { return whole }
 
   (learned, highs) = (whole.points[0].x, plain_highs(learning))
   if highs.count(high => high > learned) >= 5 and plain_wins(whole, withheld) { return whole }
-  Fit { points: [Point { x: min(learned, highs[4]), y: 0.0 }], is_threshold_only: true }
+  Fit {
+    points: [Point { x: min(learned, highs[4]), y: 0.0 }],
+    storm_level,
+    is_threshold_only: true,
+  }
 }
 
 // A near tie decides which correction of rain is used, so this rounds as the library does.
@@ -77,6 +86,22 @@ fn plain_wins(fit: Fit, withheld: [Pair]) -> Bool {
 }
 
 fn plain_correct(quantity: Quantity, fit: Fit, x: F64) -> F64 {
+  usual = plain_usual(quantity, fit, x)
+  level = fit.storm_level else return usual
+  if x >= level { x } else if usual > level { level } else { usual }
+}
+
+// Returns the highest forecast, in whole thousandths, that a correction of rain makes dry.
+fn plain_threshold(fit: Fit) -> F64 {
+  if fit.storm_level is some(level) and level <= fit.points[0].x {
+    return (thousandths(level) - 1.0) / 1000.0
+  }
+
+  fit.points[0].x
+}
+
+// Corrects a forecast as if there were no storm level.
+fn plain_usual(quantity: Quantity, fit: Fit, x: F64) -> F64 {
   points = fit.points
   if x <= points[0].x {
     return if quantity is :rain { 0.0 } else { x - points[0].x + points[0].y }
@@ -160,8 +185,8 @@ fn is_close(actual: F64?, expected: F64) -> Bool {
   actual is some(value) and (value - expected).abs() <= tolerance
 }
 
-fn expect_agreement(quantity: Quantity, given: [Pair], drop: F64) {
-  correction = Correction.learn(quantity, given)
+fn expect_agreement(quantity: Quantity, given: [Pair], drop: F64, storm_level: F64? = none) {
+  correction = Correction.learn(quantity, given, storm_level)
   history = given.map(pair => Pair { ..pair, forecast: plain_raw(quantity, pair.forecast) })
   for season in Season.all {
     (learning, withheld) = plain_split(history, season)
@@ -176,7 +201,7 @@ fn expect_agreement(quantity: Quantity, given: [Pair], drop: F64) {
     if report.verdict is not :applied { expect results == probes.map(x => plain_raw(quantity, x)) }
     if report.verdict is :too_little_history { continue }
 
-    fit = plain_last_tried(quantity, learning, withheld)
+    fit = plain_last_tried(quantity, learning, withheld, storm_level)
     pairs = F64(withheld.size)
     raw = withheld.sum(it => (it.forecast - it.reading).abs()) / pairs
     corrected =
@@ -188,7 +213,7 @@ fn expect_agreement(quantity: Quantity, given: [Pair], drop: F64) {
 
     expect report.is_threshold_only == (report.verdict is :applied and fit.is_threshold_only)
     if report.verdict is :applied {
-      expect report.dry_threshold == if quantity is :rain { fit.points[0].x } else { none }
+      expect report.dry_threshold == if quantity is :rain { plain_threshold(fit) } else { none }
       for at, x in probes {
         expected = plain_correct(quantity, fit, x)
         expect is_close(results[at], expected) and results[at] <= expected + 1e-9
@@ -252,6 +277,35 @@ test "erratic rain reaches the whole correction, and both ways to the threshold 
   }
 
   expect whole >= 10 and after_a_loss >= 10 and with_few_dates >= 10
+}
+
+// Each of these is a forecast that the histories have. The lowest is often below the threshold.
+const storm_levels = [0.5, 3.0, 12.0]
+
+fn mixed_rain(seed: Int) -> List<Pair> {
+  if seed % 2 == 0 { erratic_rain(seed) } else { lowered(:rain, odd_history(:rain, seed), 0.5) }
+}
+
+test "the library agrees with the plain version at a storm level" {
+  expect_agreement(:rain, mixed_rain(each(0..120)), 0.5, each(storm_levels))
+}
+
+test "those storm levels change verdicts, lower thresholds and hold lighter rain down" {
+  var other_verdicts = 0, lower_thresholds = 0, held_down = 0
+  day = date(2030, 4, 15)
+  for seed in 0..120 {
+    history = mixed_rain(seed)
+    usual = Correction.learn(:rain, history).report(:mar_to_may)
+    for level in storm_levels {
+      correction = Correction.learn(:rain, history, level)
+      report = correction.report(:mar_to_may)
+      if report.verdict != usual.verdict { other_verdicts += 1 }
+      if report.dry_threshold == 0.499 { lower_thresholds += 1 }
+      if plain_middle(correction, day, level - 0.25) == thousandths(level) { held_down += 1 }
+    }
+  }
+
+  expect other_verdicts >= 5 and lower_thresholds >= 5 and held_down >= 5
 }
 
 fn thousandths(value: F64) -> F64 { (value * 1000.0).round() }
