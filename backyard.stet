@@ -56,6 +56,7 @@ export fn Correction.learn(
 
   claim never fails :sizes_differ | :not_temperature | :bad_level | :bad_risk
   claim if succeeds { result.quantity == quantity }
+  claim if succeeds { result.has_storm_level(storm_level) }
   claim if succeeds {
     every season: Season {
       identical(
@@ -79,6 +80,19 @@ export fn Correction.learn(
       run_trial(quantity, history, :jun_to_aug, level),
       run_trial(quantity, history, :sep_to_nov, level),
     ],
+  }
+}
+
+// Says that each season that's corrected has this storm level, rounded to thousandths.
+spec fn Correction.has_storm_level(self, storm_level: F64?) -> Bool {
+  every season: Season {
+    if @trial(season).winner is some(winner) {
+      if storm_level is some(given) {
+        winner.storm_level is some(level) and F64(level) == (given * 1000.0).round()
+      } else {
+        winner.storm_level is none
+      }
+    }
   }
 }
 

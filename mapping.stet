@@ -40,12 +40,22 @@ pub fn Mapping.threshold_only(threshold: Amount) -> Mapping {
 pub fn Mapping.is_threshold_only(self) -> Bool { @curve is none }
 
 pub fn Mapping.with_storm_level(take self, storm_level: StormLevel?) -> Mapping {
+  // A storm level changes nothing that was learned.
+  claim result.dry_threshold == old @dry_threshold and identical(result.curve, old @curve)
+  claim result.storm_level == storm_level
+
   Mapping { ..self, storm_level }
 }
 
 // Returns the dry threshold as it's applied. A storm is never dry, so this is below the storm
 // level.
 pub fn Mapping.applied_threshold(self) -> Amount? {
+  claim (result is none) == (@dry_threshold is none)
+  claim if result is some(applied) and @dry_threshold is some(threshold) {
+    applied
+      == if @storm_level is some(level) and level <= threshold { level - 1 } else { threshold }
+  }
+
   threshold = try @dry_threshold
   level = @storm_level else return threshold
   min(threshold, level - 1)
@@ -167,6 +177,20 @@ spec fn miscount(threshold: Int, forecasts: [Amount], dry_days: Int) -> Int {
 
 // Returns the corrected forecast, in thousandths.
 pub fn Mapping.at(self, forecast: Amount) -> Int {
+  spec usual = @ignoring_storms(forecast)
+
+  claim if @applied_threshold() is some(threshold) {
+    result >= 0 and (forecast > threshold or result == 0)
+  }
+
+  claim if @storm_level is some(level) and forecast >= level {
+    result == forecast
+  } else if @storm_level is some(level) and usual > level {
+    result == level
+  } else {
+    result == usual
+  }
+
   level = @storm_level else return @ignoring_storms(forecast)
   if forecast >= level { return forecast }
 

@@ -62,7 +62,7 @@ pub proof fn a_dry_day_is_exactly_zero(correction: Correction, date: Date, forec
 
   spec raw = correction.quantity.raw(forecast)
   if correction.trial(Season.of(date)).winner is some(winner)
-      and winner.dry_threshold is some(limit)
+      and winner.applied_threshold() is some(limit)
       and forecast <= to_float(limit) {
     amounts.at_most_amount(raw, limit)
   }
@@ -81,6 +81,61 @@ pub proof fn the_threshold_alone_keeps_amounts(
   claim correction.quantity is :rain and report.verdict is :applied
   claim if report.dry_threshold is some(threshold) and rounded > threshold {
     identical(correction.corrected(date, forecast), rounded)
+  }
+
+  if correction.trial(Season.of(date)).winner is some(winner)
+      and winner.applied_threshold() is some(limit) {
+    if to_amount(forecast) <= limit {
+      amounts.to_float_keeps_order(to_amount(forecast), limit)
+    } else {
+      prove forecast > 0.0
+      prove winner.at(to_amount(forecast)) == to_amount(forecast)
+    }
+  }
+}
+
+// `Correction.learn` claims `has_storm_level` of the level that it was given.
+pub proof fn a_storm_keeps_its_amount(
+  correction: Correction,
+  date: Date,
+  forecast: Value,
+  level: Value,
+) {
+  require correction.has_storm_level(level) and to_amount(forecast) >= to_amount(level)
+  require correction.report(Season.of(date)).verdict is :applied
+
+  claim identical(correction.corrected(date, forecast), to_float(to_amount(forecast)))
+}
+
+// This holds in every season, and of the values as they were given. The margin is half of a
+// thousandth, and a little for the floats.
+pub proof fn a_storm_is_never_played_down(
+  correction: Correction,
+  date: Date,
+  forecast: Value,
+  level: Value,
+) {
+  require correction.has_storm_level(level) and forecast >= level
+
+  claim correction.corrected(date, forecast) >= forecast - 0.000_500_001
+
+  amounts.to_amount_keeps_order(level, forecast)
+}
+
+pub proof fn lighter_rain_is_corrected_up_to_the_level(
+  correction: Correction,
+  date: Date,
+  forecast: Value,
+  level: Value,
+) {
+  require correction.has_storm_level(level) and to_amount(forecast) < to_amount(level)
+  require forecast > 0.0
+
+  claim if correction.trial(Season.of(date)).winner is some(winner) {
+    identical(
+      correction.corrected(date, forecast),
+      to_float(min(winner.ignoring_storms(to_amount(forecast)), to_amount(level))),
+    )
   }
 }
 
