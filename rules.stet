@@ -89,7 +89,6 @@ pub proof fn the_threshold_alone_keeps_amounts(
       amounts.to_float_keeps_order(to_amount(forecast), limit)
     } else {
       prove forecast > 0.0
-      prove winner.at(to_amount(forecast)) == to_amount(forecast)
     }
   }
 }
