@@ -81,7 +81,7 @@ func LearnWithStormLevel(quantity Quantity, history []Pair, level float64) (*Cor
 	return learn(quantity, history, C.backyard_F64OrNone{is_some: true, value: C.double(level)})
 }
 
-func learn(quantity Quantity, history []Pair, stormLevel C.backyard_F64OrNone) (*Correction, error) {
+func learn(quantity Quantity, history []Pair, level C.backyard_F64OrNone) (*Correction, error) {
 	pairs := make([]C.backyard_Pair, len(history))
 	for i, pair := range history {
 		date, ok := toDate(pair.Date)
@@ -99,7 +99,7 @@ func learn(quantity Quantity, history []Pair, stormLevel C.backyard_F64OrNone) (
 	var result C.backyard_CorrectionOrProblem
 	err := call(func() C.backyard_TryStatus {
 		return C.backyard_try_Correction_learn(
-			nil, C.backyard_Quantity(quantity), slice, stormLevel, &result)
+			nil, C.backyard_Quantity(quantity), slice, level, &result)
 	})
 	if err != nil {
 		return nil, err
