@@ -24,7 +24,7 @@
 10. Asking for a chance or a range changes none of my forecasts, and the test of a season's ranges
     has no effect on its correction.
 11. A forecast at or above my storm level is never played down, beyond rounding.
-12. Without a storm level, no forecast counts as a storm, in an answer or in a report.
+12. Without a storm level, nothing under "Storm levels" below affects any answer or report.
 
 ## Other rules
 - The seasons are December to February, March to May, June to August and September to November.

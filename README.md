@@ -99,9 +99,29 @@ func main() {
 - Look at the dry threshold after a season with little or no rain. It's never above the fifth
   highest forecast of the dates that it was learned from, so five storms that all missed you can
   still raise it enough to hide the next one. Where the whole correction is applied, fewer can
-  shrink the next one, as NOTES.md shows.
+  shrink the next one, as NOTES.md shows. Neither happens at or above a storm level.
 - There's nothing to save or close. Ten years of days take under a millisecond to learn, so learn
   again at startup and whenever the history grows. Goroutines may share a correction.
+
+### Leave heavy rain alone
+A history has few storms to learn from. To keep the big forecasts as they are, give a **storm
+level** in your rain's unit, which is the same for all seasons:
+
+```go
+rain, err := backyard.LearnWithStormLevel(backyard.Rain, history, 20)
+```
+
+- A raw forecast at or above the level keeps its amount, to the nearest thousandth. Both are rounded
+  to thousandths before they're compared. Where a season isn't corrected, the level changes nothing.
+- A lower forecast is corrected as usual, but **never to more than the level,** since it would then
+  come out above a higher one. If your yard gets twice its forecast, a level of 20 turns 8 into 16
+  and 15 into 20, and leaves 25 as it is.
+- Storms are still learned from. The withheld months are scored as you would now get them, so a
+  level can change a season's errors, its verdict and which correction wins.
+- A storm is never made dry. If the dry threshold would reach the level, the report gives one that's
+  a thousandth below the level.
+- The level has to be from 0.001 to 900. Any other gets `ErrBadStormLevel`, and a level for
+  temperatures gets `ErrNotRain`.
 
 ### Chances and ranges
 A forecast's **middle** is its corrected value, or the raw one if the correction was no better. Each
@@ -141,6 +161,15 @@ Of your forecasts:
   corrected, a forecast at or below the reported dry threshold becomes exactly zero.
 - Where a report says that only the threshold is applied, a forecast above it keeps its amount.
 
+Of a storm level:
+- A forecast at or above it is never played down by more than rounding, in any season. Where the
+  season is corrected, it keeps its amount, to the nearest thousandth.
+- There, a lower forecast gets what the winning correction would give with no level, or the level if
+  that's less.
+- With no level, no forecast is treated as a storm, and no result is held down.
+- The level changes nothing in how the corrections are fitted, or the order that they're tried in.
+  Each is tested with the level, just as it would be applied.
+
 Of chances and ranges:
 - You get an answer for each date, in order, and it's known exactly when its season's report says
   that it passed.
@@ -161,7 +190,8 @@ Of what's learned:
 - On the days that it's learned from, no other threshold of zero or more comes nearer than the
   learned one to the station's number of dry readings. If several come as near, it's the lowest.
 - The dry threshold that's applied is the learned one or the fifth highest forecast of the learning
-  dates, whichever is lower. Each date counts once, at its highest.
+  dates, whichever is lower. Each date counts once, at its highest. If that reaches the storm level,
+  it's a thousandth below the level instead.
 - The curve joins forecasts to readings of the same rank, at the middle of each of about √n bands
   of the n pairs. For rain it starts from zero at the threshold, and the bands are of those above
   that. Between those points it's a straight line, rounded down, and past the ends it keeps the
@@ -171,9 +201,9 @@ Of what's learned:
 
 Of bad input:
 - The library refuses a call exactly when a value is NaN or outside the ranges in NOTES.md, when the
-  arrays' sizes differ, or when a correction of rain is asked for chances or ranges. It then changes
-  no forecast and says which it was, with the index of the first bad forecast or reading if that was
-  the cause.
+  arrays' sizes differ, when temperatures are given a storm level, or when a correction of rain is
+  asked for chances or ranges. It then changes no forecast and says which it was, with the index of
+  the first bad forecast or reading if that was the cause.
 - It never panics, though it can run out of memory.
 
 The proofs stop at the library's five calls, and take Stet's standard library as correct. They
