@@ -144,60 +144,69 @@ new forecast's **outcomes** are its middle plus each of those misses.
   `ErrBadLevel` and a bad risk `ErrBadRisk`. Dates and forecasts are refused as by `Apply`.
 
 ## What's proved
-These hold for every input to the Stet library. It rounds values to thousandths of a unit before it
-learns from them or corrects them, and the counts and errors here are of those rounded values.
+These rules are proved for every input to the Stet library. The Go package that calls it is only
+tested. The library rounds values to thousandths of a unit before it learns from them or corrects
+them, and the amounts, counts and errors here are of those rounded values.
 
 Of your forecasts:
-- A season is corrected exactly when it has 20 days to learn from, 20 withheld days, and a
-  correction that's tried has a smaller absolute error on those than the raw forecast. A date counts
-  once, however many pairs it has. In other seasons forecasts are left as they were, except that
-  negative rain becomes zero.
-- The whole correction is tried first, but for rain only if five learning dates have a forecast
-  above the learned threshold. If it isn't tried or it loses, rain's threshold is tried alone.
+- A season is corrected exactly when it has at least 20 days to learn from and 20 withheld, and a
+  correction that's tried beats the raw forecast. That means a smaller total absolute error on the
+  withheld pairs. In other seasons forecasts are left as they were, except that negative rain
+  becomes zero.
+- A date counts once toward those 20 days. In learning and in the errors every pair counts, so a
+  date with many pairs weighs more.
+- The whole correction, which changes amounts by a curve, is tried first. For rain that takes five
+  learning dates with a forecast above the learned dry threshold. If it isn't tried or it loses,
+  rain's threshold is tried alone.
 - The correction that's applied is the one that was tested, and it was fitted without the withheld
   months.
 - For the same date, a higher forecast never gives a lower result.
-- Rain is never negative, and a rain forecast of zero or less always becomes zero. Where rain is
+- Rain is never negative, and a rain forecast from -1 to 0 always becomes zero. Where rain is
   corrected, a forecast at or below the reported dry threshold becomes exactly zero.
 - Where a report says that only the threshold is applied, a forecast above it keeps its amount.
 
 Of a storm level:
-- A forecast at or above it is never played down by more than rounding, in any season. Where the
-  season is corrected, it keeps its amount, to the nearest thousandth.
-- There, a lower forecast gets what the winning correction would give with no level, or the level if
-  that's less.
+- A forecast at or above it is never lowered by more than rounding, in any season. Where the season
+  is corrected, it keeps its amount, to the nearest thousandth.
+- In a corrected season, a forecast below the level gets the correction that won, but never comes
+  out above the level.
 - With no level, no forecast is treated as a storm, and no result is held down.
 - The level changes nothing in how the corrections are fitted, or the order that they're tried in.
-  Each is tested with the level, just as it would be applied.
+  Each is tested with the level, just as it would be applied. So a level can change which one wins,
+  or whether any does, and with that what lighter rain becomes.
 
 Of chances and ranges:
 - You get an answer for each date, in order, and it's known exactly when its season's report says
   that it passed.
-- A season passes exactly when it's of temperatures, has 20 days to learn from and 20 withheld, and
-  at least 60% of its withheld pairs are within their range at a risk of 10. Its report gives both
-  counts, which are 0 if there was no such test.
+- A season of temperatures passes exactly when it has enough days for a test, and at least 60% of
+  its withheld pairs are within their range at a risk of 10. Rain never passes. A report says how
+  many pairs were tested and how many were within range, or 0 and 0 if there was no such test.
 - The misses are those of the learning pairs, one for each, and none is from a withheld month. A
   middle is the corrected forecast, or the rounded raw one where no correction is applied.
 - A chance is the share of the outcomes at or below the level. It's 0 only if none is, and 1 only if
-  all are. A range's ends are the lowest and the highest outcomes once n × risk / 100 of the n,
-  rounded down, are left out at each end.
+  all are.
+- A range runs from the lowest to the highest outcome that remains once the risk's percentage of
+  them, rounded down to a whole number, is left out at each end.
 - For the same date, a higher forecast never gives a higher chance or lowers either end of the
   range. A higher level never gives a lower chance, and a smaller risk never narrows the range.
 
 Of what's learned:
 - Each season learns from its own months, and withholds the 2nd, 6th, 10th and so on of those that
   have any history. A past rain forecast below zero counts as zero.
-- On the days that it's learned from, no other threshold of zero or more comes nearer than the
-  learned one to the station's number of dry readings. If several come as near, it's the lowest.
+- The learned threshold makes as many of the learning forecasts dry as there were dry readings, or
+  comes as near to that as any threshold of zero or more can. If several come as near, it's the
+  lowest.
 - The dry threshold that's applied is the learned one or the fifth highest forecast of the learning
   dates, whichever is lower. Each date counts once, at its highest. If that reaches the storm level,
   it's a thousandth below the level instead.
-- The curve joins forecasts to readings of the same rank, at the middle of each of about √n bands
-  of the n pairs. For rain it starts from zero at the threshold, and the bands are of those above
-  that. Between those points it's a straight line, rounded down, and past the ends it keeps the
-  nearer one's offset.
-- A report gives its season's verdict, numbers of days and dry threshold, whether only that is
-  applied, and its withheld months, oldest first.
+- The curve matches forecasts to readings by rank. The n learning forecasts are sorted and cut into
+  about √n bands, and the middle one of each gives a point, with the reading of the same rank. Equal
+  forecasts share their middle rank. For rain the curve starts from zero at the threshold, and only
+  the forecasts above that are cut into bands.
+- Between two points the curve is a straight line, rounded down. Past either end, a forecast is
+  shifted by as much as at that end.
+- A report gives its season's verdict, numbers of days and dry threshold, whether the threshold is
+  applied alone, and its withheld months, oldest first.
 
 Of bad input:
 - The library refuses a call exactly when a value is NaN or outside the ranges in NOTES.md, when the
@@ -206,9 +215,10 @@ Of bad input:
   the first bad forecast or reading if that was the cause.
 - It never panics, though it can run out of memory.
 
-The proofs stop at the library's five calls, and take Stet's standard library as correct. They
-don't show that a correction which won its test will help with future weather, or that frost will
-come as often as its chance says.
+The proofs take Stet's standard library as correct. They don't show that a correction which won its
+test will help with future weather, or that frost will come as often as its chance says. A season
+wins or passes as a whole, so it can still be badly wrong about its rare frosts or storms.
+REVIEWS.md has examples.
 
 ## What's only tested
 - That the method works: it finds made-up frost hollows and drizzle in years that it never saw. In
