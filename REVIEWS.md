@@ -48,3 +48,57 @@ of 15.
 8. **A lucky win is applied.** With a year of made-up forecasts that had no bias, 290 of 1,200
    seasons were corrected. In unseen years 279 of those did worse, by at most 0.27 degrees on
    average.
+
+## 2027-01-09, at 5c4f97e: no bug found
+This second review looked at life inside a daemon, at answers that should agree with each other, and
+at the gaps that the first didn't list. It used a release build, from a Go module of its own.
+- README.md's example as it's printed, in five time zones, some of which skip midnight.
+- Calls from short-lived threads and deep stacks, amid signals, profiling, child processes and
+  constant garbage collection, with empty histories and stopped calls among the good ones. The
+  answers never changed, in nine kinds of Go build, including static, `-race`, `-asan` and cgocheck2.
+- Learning 60,000 times over, and then 300,000 stopped calls. Memory stayed under 17 MB.
+- Ten years of days took about 0.5 ms to learn, and ten years of minutes about 1.3 s. Patterns of
+  values that are hard to sort made no real difference to the time.
+- 2,000 made-up histories of one to three years. A known offset was always recovered. °C and °F
+  agreed to a thousandth of a degree, and their chances to within two percentage points.
+  Millimeters and inches agreed to 0.15 mm, except in 2 of 8,000 seasons, where the verdict or the
+  winner differed.
+- The reported errors of those histories, worked out again from what `Apply` gives. They agreed to
+  within rounding. Two winners did no better on the unrounded values, and lost by under 0.0001.
+
+### For the owner to decide
+These are also allowed by README.md or NOTES.md, and are written as above, with the worst first. The
+first review's eight are still open.
+
+9. **A frost that was forecast, and came every time, can be corrected away.** March, April and May
+   each: 3 × (-1, -2), 27 × (10, 12). The correction is applied and its ranges pass. A new -1 becomes
+   1, with a chance of frost of 10% and a range of 1 to 1 at a risk of 10. Unlike in 1, the frosts are
+   in the learning months too.
+   A frost hollow is missed in the same way: with 3 × (3, -2), 27 × (10, 9) in each month, 3 becomes
+   2, with a chance of 10%. More years needn't help. With ten springs of 30 days a month, all (10, 9)
+   but for 2 × (3, -2) each March, it's still 2, with a chance of 2%. Should the coldest nights get a
+   point of their own on the curve, and a chance come from the misses of similar forecasts?
+10. **A change at the station can go unnoticed for a whole spring.** Each spring month of 2022 to
+    2025: 30 × (0, 2). Each of 2026, after the sensor moved into the hollow: 30 × (0, -3). A new 0
+    still becomes 2, with a chance of frost of 18%, though the last 90 all froze. README.md doesn't
+    say to drop the old history after a move. Should it, or should recent years weigh more?
+11. **A corrected forecast is taken for a raw one.** March and April each: 30 × (-2, 1). A forecast
+    of -4 has a chance of frost of 1, and becomes -1. Asked after `Apply`, the chance is a known 0,
+    and a second `Apply` gives 2. With the ticket's first history and level, 19 becomes 9.5 and then
+    4.739. README.md warns of this, but a daemon that corrects the same array on each tick gets no
+    error.
+12. **The same history given twice changes the answers.** With the hollow in 9, giving every pair
+    twice turns 3 into -2 in place of 2, and the chance from 10% to 100%, with the same numbers of
+    days in the report. On the made-up histories, it moved a result by up to 3.7 degrees or 23 mm. A
+    daemon could do that by loading its log again. Should identical pairs count once?
+13. **Storms that weren't forecast turn light rain into a storm, though no withheld day tested
+    that.** June: 20 × (0.4, 0), 5 × (1, 1), 5 × (0, 30). July: 30 × (0.4, 0). Every forecast of 1
+    was right, but a new 1 becomes 30, or 20 with a storm level of 20. It's the reverse of 2.
+14. **The whole correction is applied even where the threshold alone would do better.** June:
+    25 × (0.4, 0), 5 × (10, 5). July: 28 × (0.4, 0), 2 × (10, 10). The whole correction wins with an
+    error of 0.333 against 0.373, and 10 becomes 5. The threshold alone would have had no error.
+15. **A small risk promises too much after a short history.** With 20 learning days and normal
+    noise, 5% of later nights were below the range at a risk of 1, and with 31 days, 3%. Among
+    nights with a known chance of 0, about 1% froze.
+16. **Readings in the wrong unit pass every test.** March and April each: 30 × (2, 30.2), which is a
+    forecast in °C and a frost in °F. A new 2 becomes 30.2, with a known chance of 0 at a level of 0.
