@@ -1,0 +1,70 @@
+// The cold end of a season's curve, where there are only a few nights to learn from.
+import time { Date }
+import ./backyard { Correction, LikelyRange, Pair }
+import ./weather { date, month_of }
+
+type Runs = List<(Size, F64, F64)>
+
+const mild: Runs = [(30, 10.0, 9.0)]
+
+// Learns from March, and withholds April.
+fn spring(march: Runs, april: Runs = mild) -> Correction {
+  Correction.learn(:temperature, month_of(3, march) + month_of(4, april))
+}
+
+// Returns the same history for each of these years.
+fn every_year(first: time.Year, last: time.Year, history: [Pair]) -> List<Pair> {
+  var pairs = List<Pair>()
+  for year in first..=last {
+    for pair in history {
+      pairs.push(Pair { ..pair, date: date(year, pair.date.month, pair.date.day) })
+    }
+  }
+
+  pairs
+}
+
+fn april_10(count: Size) -> List<Date> { List.filled(count, date(2027, 4, 10)) }
+
+fn applied(correction: Correction, forecasts: [F64]) -> List<F64> {
+  var values = copy forecasts
+  correction.apply(april_10(values.size), edit values)
+  values
+}
+
+test "a frost that was forecast, and came every time, is still a frost" {
+  runs: Runs = [(3, -1.0, -2.0), (27, 10.0, 12.0)]
+  correction =
+    Correction.learn(:temperature, month_of(3, runs) + month_of(4, runs) + month_of(5, runs))
+  expect applied(correction, [-3.0, -1.0, 4.5, 10.0]) == [-4.0, -2.0, 5.0, 12.0]
+  expect correction.chances(april_10(1), [-1.0], 0.0) == [1.0]
+  expect correction.ranges(april_10(1), [-1.0], 10) == [LikelyRange { low: -2.0, high: -2.0 }]
+  report = correction.report(:mar_to_may)
+  expect report.verdict == :applied and report.raw_error == 1.9 and report.corrected_error == 0.0
+}
+
+test "a hollow that only shows on two nights a year is learned from ten years" {
+  year = month_of(3, [(2, 3.0, -2.0), (28, 10.0, 9.0)]) + month_of(4, mild) + month_of(5, mild)
+  correction = Correction.learn(:temperature, every_year(2017, 2026, year))
+  expect applied(correction, [3.0, 10.0]) == [-2.0, 9.0]
+  expect correction.chances(april_10(2), [3.0, 10.0], 0.0) == [1.0, 0.0]
+}
+
+test "three cold nights are learned from, and two are missed" {
+  (nights, expected) = each((3, -2.0), (2, 2.0))
+  expect applied(spring([(nights, 3.0, -2.0), (30 - nights, 10.0, 9.0)]), [3.0]) == [expected]
+}
+
+test "below the third lowest forecast, a freak reading doesn't change the shift" {
+  correction = spring([(1, 1.0, -40.0), (1, 2.0, -3.0), (1, 3.0, -2.0), (27, 10.0, 9.0)])
+  expect applied(correction, [1.0, 2.0, 3.0]) == [-4.0, -3.0, -2.0]
+}
+
+test "a cold end that the withheld month doesn't share can lose the test" {
+  correction = spring([(3, 3.0, -2.0), (27, 10.0, 9.0)], [(10, 3.0, 3.0), (20, 10.0, 9.0)])
+  expect applied(correction, [3.0, 10.0]) == [3.0, 10.0]
+  report = correction.report(:mar_to_may)
+  expect report.verdict == :no_better
+  expect report.raw_error == 20_000.0 / 30.0 / 1000.0
+  expect report.corrected_error == 50_000.0 / 30.0 / 1000.0
+}
