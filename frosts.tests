@@ -68,3 +68,23 @@ test "a cold end that the withheld month doesn't share can lose the test" {
   expect report.raw_error == 20_000.0 / 30.0 / 1000.0
   expect report.corrected_error == 50_000.0 / 30.0 / 1000.0
 }
+
+type Cold = Int where -20 <= it <= 5
+type Frost = Int where -30 <= it <= 0
+type Frosts = List<(Cold, Frost)> where 3 <= it.size <= 10
+type Years = Int where 1 <= it <= 10
+type Warm = Int where 11 <= it <= 40
+
+test "three frosts or more are never corrected away, however many mild nights there were" (
+  frosts: Frosts,
+  years: Years,
+  mild_reading: Warm,
+) {
+  runs: Runs = [(30, 10.0, F64(mild_reading))]
+  mild_nights = every_year(2027 - years, 2026, month_of(3, runs) + month_of(4, runs))
+  cold_nights = month_of(3, frosts.map(((forecast, reading)) => (1, F64(forecast), F64(reading))))
+  correction = Correction.learn(:temperature, mild_nights + cold_nights)
+  expect correction.report(:mar_to_may).verdict == :applied
+  coldest = cold_nights.map(pair => pair.forecast).sorted().first_items(3)
+  expect applied(correction, coldest).all(low => low <= 0.0)
+}

@@ -103,6 +103,29 @@ pub fn Mapping.fit(quantity: Quantity, samples: [Sample]) -> Mapping {
   }
 }
 
+// Says that the curve's lowest knot is at the third lowest of these forecasts.
+pub spec fn Mapping.starts_at_third_lowest(self, samples: [Sample]) -> Bool {
+  @curve is some(line) and is_third_lowest(line.knots[0].forecast, samples)
+}
+
+// Says that if every night up to the third lowest forecast froze, then no forecast that low is
+// corrected to above freezing. That holds wherever the caller's unit has its freezing point.
+pub spec fn Mapping.keeps_frosts(self, samples: [Sample]) -> Bool {
+  every cold: Amount {
+    every freezing: Amount {
+      if is_third_lowest(cold, samples)
+          and samples.all(sample => sample.forecast > cold or sample.reading <= freezing) {
+        every forecast: Amount { forecast > cold or @ignoring_storms(forecast) <= freezing }
+      }
+    }
+  }
+}
+
+spec fn is_third_lowest(forecast: Int, samples: [Sample]) -> Bool {
+  samples.count(sample => sample.forecast < forecast) < 3
+    and samples.count(sample => sample.forecast <= forecast) >= 3
+}
+
 // The curve rises from zero at the threshold. Its other knots come from the wet days alone, since
 // the dry ones are often the majority and would use up most of them.
 fn fit_rain(forecasts: [Amount], readings: [Amount]) -> Mapping {

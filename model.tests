@@ -9,6 +9,10 @@ import ./weather { date, years }
 
 type Point { x: F64, y: F64 }
 
+fn plain_point(forecasts: [F64], readings: [F64], x: F64) -> Point {
+  Point { x, y: readings[forecasts.count(it => it < x) + forecasts.count(it => it == x) / 2] }
+}
+
 fn plain_points(forecasts: [F64], readings: [F64]) -> List<Point> {
   var points = List<Point>()
   if forecasts.is_empty() { return points }
@@ -17,8 +21,7 @@ fn plain_points(forecasts: [F64], readings: [F64]) -> List<Point> {
   step = forecasts.size / count
   for band in 0..count {
     x = forecasts[(forecasts.size + (2 * band + 1 - count) * step) / 2]
-    rank = forecasts.count(it => it < x) + forecasts.count(it => it == x) / 2
-    points.push_unique(Point { x, y: readings[rank] })
+    points.push_unique(plain_point(forecasts, readings, x))
   }
 
   points
@@ -28,7 +31,11 @@ fn plain_points(forecasts: [F64], readings: [F64]) -> List<Point> {
 fn plain_fit(quantity: Quantity, pairs: [Pair]) -> List<Point> {
   forecasts = pairs.map(pair => pair.forecast).sorted()
   readings = pairs.map(pair => pair.reading).sorted()
-  if quantity is :temperature { return plain_points(forecasts, readings) }
+  if quantity is :temperature {
+    var points = plain_points(forecasts, readings)
+    points.push_unique(plain_point(forecasts, readings, forecasts[2]))
+    return points.sorted_by(point => point.x)
+  }
 
   var threshold = 0.0
   for x in forecasts {

@@ -72,6 +72,12 @@ pub fn Trial.run(quantity: Quantity, entries: [Entry], storm_level: StormLevel? 
       and winner.storm_level == storm_level
   }
 
+  // However few the cold nights are among the rest, three of them are learned from.
+  claim if quantity is :temperature and result.winner is some(winner) {
+    winner.starts_at_third_lowest(outside.map(entry => entry.sample))
+      and winner.keeps_frosts(outside.map(entry => entry.sample))
+  }
+
   // With enough days, the first candidate that beats the raw forecast always wins.
   claim if result.errors is some(sums) {
     is_outcome(result.winner, sums, candidates(quantity, outside, storm_level), tested)
