@@ -25,6 +25,8 @@
     has no effect on its correction.
 11. A forecast at or above my storm level is never played down, beyond rounding.
 12. Without a storm level, nothing under "Storm levels" below affects any answer or report.
+13. A temperature curve that's applied has a point at its season's third lowest learning forecast.
+    Every pair counts, and equal forecasts each take a place.
 
 ## Other rules
 - The seasons are December to February, March to May, June to August and September to November.

@@ -19,13 +19,13 @@ The demo learns from three years of made-up weather, and ends with this:
 
 ```
 The week ahead       low, °C       rain, mm    chance of frost    likely range
-  Mon Apr 06      8.4 ->  6.5    6.5 ->  5.0                0%     5.2 to  7.8
-  Tue Apr 07      6.1 ->  3.8    0.4 ->  0.0                0%     2.5 to  5.1
-  Wed Apr 08      2.9 -> -1.2    0.0 ->  0.0               89%    -2.5 to  0.1   frost
-  Thu Apr 09      1.8 -> -2.6    0.2 ->  0.0              100%    -3.9 to -1.3   frost
-  Fri Apr 10      4.6 ->  1.5    0.7 ->  0.0                8%     0.2 to  2.8
-  Sat Apr 11      7.7 ->  5.4    3.1 ->  2.4                0%     4.1 to  6.7
-  Sun Apr 12     11.2 ->  9.9   14.0 -> 10.8                0%     8.6 to 11.2
+  Mon Apr 06      8.4 ->  6.5    6.5 ->  5.0                0%     5.3 to  7.9
+  Tue Apr 07      6.1 ->  3.8    0.4 ->  0.0                0%     2.6 to  5.2
+  Wed Apr 08      2.9 -> -1.2    0.0 ->  0.0               89%    -2.4 to  0.2   frost
+  Thu Apr 09      1.8 -> -2.6    0.2 ->  0.0              100%    -3.8 to -1.2   frost
+  Fri Apr 10      4.6 ->  1.5    0.7 ->  0.0                7%     0.3 to  2.9
+  Sat Apr 11      7.7 ->  5.4    3.1 ->  2.4                0%     4.2 to  6.8
+  Sun Apr 12     11.2 ->  9.9   14.0 -> 10.8                0%     8.7 to 11.3
 ```
 
 ## Use it from your daemon
@@ -89,6 +89,9 @@ func main() {
 - Where a report has `ThresholdOnly`, that season's drizzle becomes zero and other rain keeps its
   amount. That's tried when there are too few wet days to learn amounts from, or when the whole
   correction loses its test.
+- A curve of temperatures has a point at its season's third lowest learning forecast, so three cold
+  nights are enough to learn from. One or two may still be missed, and a few wrong readings can move
+  the cold end.
 - Keep the **raw** forecasts for your history, and apply a correction to them only once.
 - A temperature has to be from -95 to 200, and rain at most 900, as a reading, a past forecast or a
   new one. So codes for a missing value such as -99.9 and 999 are refused, and the error gives the
@@ -161,6 +164,8 @@ Of your forecasts:
 - The correction that's applied is the one that was tested, and it was fitted without the withheld
   months.
 - For the same date, a higher forecast never gives a lower result.
+- If every learning pair up to the third lowest forecast had a frost, then a curve that's applied
+  never puts a forecast that low above freezing.
 - Rain is never negative, and a rain forecast from -1 to 0 always becomes zero. Where rain is
   corrected, a forecast at or below the reported dry threshold becomes exactly zero.
 - Where a report says that only the threshold is applied, a forecast above it keeps its amount.
@@ -203,6 +208,9 @@ Of what's learned:
   about √n bands, and the middle one of each gives a point, with the reading of the same rank. Equal
   forecasts share their middle rank. For rain the curve starts from zero at the threshold, and only
   the forecasts above that are cut into bands.
+- A curve of temperatures has one more point, its lowest, at the third lowest learning forecast,
+  unless a band has one there already. Every pair takes a place in that order, and the point's
+  reading is found by rank too.
 - Between two points the curve is a straight line, rounded down. Past either end, a forecast is
   shifted by as much as at that end.
 - A report gives its season's verdict, numbers of days and dry threshold, whether the threshold is

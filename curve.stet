@@ -62,6 +62,38 @@ pub fn Curve.fit(forecasts: [Amount], readings: [Amount]) -> Curve {
   Curve { knots }
 }
 
+// The rank of the third lowest forecast. A knot any lower could rest on one freak reading.
+const cold_rank = 2
+
+// With at least this many days, no band has its middle below that rank.
+pub const min_cold_end_days = 16
+
+// Like `fit`, but with a knot at the third lowest forecast too. A few frosts are only a small part
+// of the lowest band, so without it they'd be shifted like the mild nights.
+pub fn Curve.fit_with_cold_end(forecasts: [Amount], readings: [Amount]) -> Curve {
+  proved require forecasts.size == readings.size and forecasts.size >= min_cold_end_days
+  proved require forecasts.is_sorted() and readings.is_sorted()
+
+  claim is_fitted_with_cold_end(result.knots, forecasts, readings)
+
+  banded = Curve.fit(forecasts, readings)
+  cold = knot_at(forecasts, readings, cold_rank)
+  if cold.forecast < banded.knots[0].forecast { banded.starting_at(cold) } else { banded }
+}
+
+// Says that the lowest knot is at the third lowest forecast, and that the bands have their usual
+// knots, of which it may be one.
+pub spec fn is_fitted_with_cold_end(
+  knots: [Knot],
+  forecasts: [Amount],
+  readings: [Amount],
+) -> Bool {
+  cold = knots.first() else return false
+  forecasts.get(2) == cold.forecast
+    and has_middle_reading(cold, forecasts, readings)
+    and (is_fitted(knots, forecasts, readings) or is_fitted(knots[1..], forecasts, readings))
+}
+
 // Says that these are the knots for a sorted history. With no history, there are none.
 pub spec fn is_fitted(knots: [Knot], forecasts: [Amount], readings: [Amount]) -> Bool {
   opaque

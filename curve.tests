@@ -51,3 +51,22 @@ test "the knots are centered on the history, whatever its size" {
   expect knots.size == size.isqrt()
   expect (below - above).abs() <= 1
 }
+
+test "the cold end adds a knot at the third lowest forecast, unless a band has one there" {
+  size = each(min_cold_end_days..200)
+  ranks = List.filled_by(size, rank => Amount(rank))
+  expect Curve.fit_with_cold_end(ranks, ranks).knots
+    == [knot(2, 2)] + fitted(ranks, ranks).knots.filter(it => it.forecast != 2)
+}
+
+test "equal forecasts each take a place at the cold end, and share their middle rank" {
+  (lowest, expected) = each(
+    ([1, 1, 2, 3, 4], knot(2, 2)),
+    ([1, 1, 1, 2, 3], knot(1, 1)),
+    ([1, 2, 3, 3, 3], knot(3, 3)),
+  )
+
+  forecasts = lowest.map(forecast => Amount(forecast)) + List.filled(95, Amount(9))
+  curve = Curve.fit_with_cold_end(forecasts, List.filled_by(100, rank => Amount(rank)))
+  expect curve.knots == [expected, knot(9, 52)]
+}

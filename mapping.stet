@@ -63,7 +63,7 @@ pub fn Mapping.applied_threshold(self) -> Amount? {
 
 // Returns the whole correction, which has a curve.
 pub fn Mapping.fit(quantity: Quantity, samples: [Sample]) -> Mapping {
-  proved require samples.size > 0
+  proved require samples.size >= if quantity is :temperature { curve.min_cold_end_days } else { 1 }
   proved require if quantity is :rain {
     every sample in samples { sample.could_be_rain() }
   }
@@ -72,7 +72,12 @@ pub fn Mapping.fit(quantity: Quantity, samples: [Sample]) -> Mapping {
   spec ranked_readings = samples.map(sample => sample.reading).sorted()
 
   claim if quantity is :temperature {
-    result.curve is some(line) and is_fitted(line.knots, ranked_forecasts, ranked_readings)
+    result.curve is some(line)
+      and curve.is_fitted_with_cold_end(line.knots, ranked_forecasts, ranked_readings)
+  }
+
+  claim if quantity is :temperature {
+    result.starts_at_third_lowest(samples) and result.keeps_frosts(samples)
   }
 
   claim if quantity is :rain {
@@ -98,7 +103,11 @@ pub fn Mapping.fit(quantity: Quantity, samples: [Sample]) -> Mapping {
   )
   prove readings.count(reading => reading == 0) == samples.count(sample => sample.reading == 0)
   match quantity {
-    :temperature => Mapping { dry_threshold: none, curve: Curve.fit(forecasts, readings) }
+    :temperature => {
+      line = Curve.fit_with_cold_end(forecasts, readings)
+      proof cold_end_is_learned(line.knots[0], samples)
+      Mapping { dry_threshold: none, curve: line }
+    }
     :rain => fit_rain(forecasts, readings)
   }
 }

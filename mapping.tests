@@ -1,5 +1,6 @@
 fn fit(quantity: Quantity, forecasts: [Amount], readings: [Amount]) -> Mapping {
-  require forecasts.size == readings.size and forecasts.size > 0
+  require forecasts.size == readings.size
+  require forecasts.size >= if quantity is :temperature { curve.min_cold_end_days } else { 1 }
   require quantity is :temperature or (forecasts + readings).all(amount => amount >= 0)
 
   samples = List.filled_by(forecasts.size, day => {
@@ -10,7 +11,8 @@ fn fit(quantity: Quantity, forecasts: [Amount], readings: [Amount]) -> Mapping {
 }
 
 test "a temperature has no dry threshold, and may be below zero" {
-  mapping = fit(:temperature, [3000, 1000, 2000], [0, -2000, -1000])
+  forecasts = List.filled_by(18, day => Amount(3000 - day % 3 * 1000))
+  mapping = fit(:temperature, forecasts, forecasts.map(forecast => Amount(forecast - 3000)))
   expect mapping.dry_threshold is none
   expect mapping.at(500) == -2500
 }

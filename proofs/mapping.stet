@@ -1,4 +1,4 @@
-// Lemmas for the claim that the dry threshold is the best one.
+// Lemmas for the claims that the dry threshold is the best one, and that frosts are kept.
 part of mapping
 
 proof fn order_does_not_move_threshold(a: [Amount], b: [Amount], dry_days: Int) {
@@ -41,4 +41,47 @@ proof fn last_mostly_dry_is_best(forecasts: [Amount], dry_days: Int, threshold: 
     // With too few dry days, the next higher forecast would overshoot by at least as many.
     if next < dry_days { curve.counted_come_first(forecasts, forecasts[next] - 1) }
   }
+}
+
+proof fn cold_end_is_learned(knot: Knot, samples: [Sample]) {
+  spec forecasts = samples.map(sample => sample.forecast).sorted()
+  spec readings = samples.map(sample => sample.reading).sorted()
+
+  require forecasts.get(2) == knot.forecast
+  require readings.get(middle_of_equals(forecasts, knot.forecast)) == knot.reading
+
+  claim every cold: Amount { is_third_lowest(cold, samples) == (cold == knot.forecast) } by {
+    sorting_keeps_counts(samples, cold - 1)
+    sorting_keeps_counts(samples, cold)
+    curve.counted_come_first(forecasts, cold - 1)
+    curve.counted_come_first(forecasts, cold)
+  }
+
+  claim every freezing: Amount {
+    if samples.all(sample => sample.forecast > knot.forecast or sample.reading <= freezing) {
+      knot.reading <= freezing
+    }
+  } by {
+    sorting_keeps_counts(samples, knot.forecast)
+    sorting_keeps_counts(samples, freezing)
+
+    // There are at least as many frosts as cold nights, so the reading at their rank is a frost.
+    prove samples.count(sample => sample.forecast <= knot.forecast)
+      <= samples.count(sample => sample.reading <= freezing)
+    curve.counted_come_first(forecasts, knot.forecast - 1)
+    curve.counted_come_first(forecasts, knot.forecast)
+    curve.counted_come_first(readings, freezing)
+  }
+}
+
+proof fn sorting_keeps_counts(samples: [Sample], limit: Int) {
+  claim count_up_to(samples.map(sample => sample.forecast).sorted(), limit)
+    == samples.count(sample => sample.forecast <= limit)
+  claim count_up_to(samples.map(sample => sample.reading).sorted(), limit)
+    == samples.count(sample => sample.reading <= limit)
+
+  spec forecasts = samples.map(sample => sample.forecast)
+  spec readings = samples.map(sample => sample.reading)
+  prove count_up_to(forecasts, limit) == samples.count(sample => sample.forecast <= limit)
+  prove count_up_to(readings, limit) == samples.count(sample => sample.reading <= limit)
 }

@@ -32,7 +32,7 @@ func TestTheDemoShowsEachNightsChanceAndRange(t *testing.T) {
 	}
 
 	// Friday's corrected low is above zero, and it may still freeze.
-	friday := "Fri Apr 10      4.6 ->  1.5    0.7 ->  0.0                8%     0.2 to  2.8\n"
+	friday := "Fri Apr 10      4.6 ->  1.5    0.7 ->  0.0                7%     0.3 to  2.9\n"
 	if !strings.Contains(out.String(), friday) || strings.Count(out.String(), "%") != 7 {
 		t.Errorf("want seven chances and %q in:\n%s", friday, out.String())
 	}
