@@ -343,3 +343,31 @@ test "two storms that missed can still shrink the next, if the whole correction 
   correction = Correction.learn(:rain, june + month_of(7, [(30, 0.2, 0.0)]))
   expect in_july(correction, [25.0, 30.0]) == [2.0, 7.0]
 }
+
+test "light rain doesn't become a storm when no withheld day tested that" {
+  june = month_of(6, [(20, 0.4, 0.0), (5, 1.0, 1.0), (5, 0.0, 30.0)])
+  correction = Correction.learn(:rain, june + month_of(7, [(30, 0.4, 0.0)]))
+  expect in_july(correction, [0.4, 1.0]) == [0.0, 1.0]
+  report = correction.report(:jun_to_aug)
+  expect report.verdict == :applied and report.is_threshold_only and report.dry_threshold == 0.4
+  expect report.raw_error == 0.4 and report.corrected_error == 0.0
+}
+
+// Returns a June whose wet days got half of their forecast, and a July of these runs.
+fn after_a_halved_june(july: [(Size, F64, F64)]) -> Correction {
+  Correction.learn(:rain, month_of(6, [(25, 0.4, 0.0), (5, 10.0, 5.0)]) + month_of(7, july))
+}
+
+test "a whole correction that beats the raw forecast gives way to a better threshold alone" {
+  correction = after_a_halved_june([(28, 0.4, 0.0), (2, 10.0, 10.0)])
+  expect in_july(correction, [0.4, 10.0]) == [0.0, 10.0]
+  report = correction.report(:jun_to_aug)
+  expect report.verdict == :applied and report.is_threshold_only and report.corrected_error == 0.0
+}
+
+test "the whole correction loses a tie with the threshold alone, and the least improvement wins" {
+  (reading, expected) = each((7.5, 10.0), (7.499, 5.0))
+  correction = after_a_halved_june([(29, 0.4, 0.0), (1, 10.0, reading)])
+  expect in_july(correction, [0.4, 10.0]) == [0.0, expected]
+  expect correction.report(:jun_to_aug).is_threshold_only == (reading == 7.5)
+}

@@ -62,6 +62,17 @@ test "the threshold alone is tried next, with storms left alone" {
   expect report.is_threshold_only and report.corrected_error == 5.0
 }
 
+test "a curve that only beat the threshold alone on storms ties with it once they're left alone" {
+  june: Runs = [(25, 0.4, 0.0), (5, 10.0, 5.0)]
+  july: Runs = [(25, 0.4, 0.0), (5, 30.0, 25.0)]
+  expect applied(summer(june, july, none), [0.4, 10.0, 30.0]) == [0.0, 5.0, 25.0]
+
+  correction = summer(june, july, 20.0)
+  expect applied(correction, [0.4, 10.0, 30.0]) == [0.0, 10.0, 30.0]
+  report = correction.report(:jun_to_aug)
+  expect report.is_threshold_only and report.corrected_error == 25_000.0 / 30.0 / 1000.0
+}
+
 test "storms are learned from, and count toward the five wet dates" {
   runs: Runs = [(25, 0.0, 0.0), (5, 30.0, 15.0)]
   correction = summer(runs, [(30, 10.0, 5.0)], 20.0)
