@@ -74,22 +74,24 @@ fn plain_last_tried(
   if quantity is :temperature { return whole }
 
   (learned, highs) = (whole.points[0].x, plain_highs(learning))
-  if highs.count(high => high > learned) >= 5 and plain_wins(whole, withheld) { return whole }
-  Fit {
+  alone = Fit {
     points: [Point { x: min(learned, highs[4]), y: 0.0 }],
     storm_level,
     is_threshold_only: true,
   }
+
+  is_tried = highs.count(high => high > learned) >= 5
+  gain = plain_gain(whole, withheld)
+  if is_tried and gain > 0.5 and gain > plain_gain(alone, withheld) + 0.5 { whole } else { alone }
 }
 
-// A near tie decides which correction of rain is used, so this rounds as the library does.
-fn plain_wins(fit: Fit, withheld: [Pair]) -> Bool {
-  gain = withheld.sum(it => {
+// Returns how many thousandths a correction of rain takes off the total error. A near tie decides
+// which one is used, so this rounds as the library does.
+fn plain_gain(fit: Fit, withheld: [Pair]) -> F64 {
+  withheld.sum(it => {
     corrected = (plain_correct(:rain, fit, it.forecast) * 1000.0 + 1e-6).floor()
     (it.forecast - it.reading).abs() * 1000.0 - (corrected - it.reading * 1000.0).abs()
   })
-
-  gain > 0.5
 }
 
 fn plain_correct(quantity: Quantity, fit: Fit, x: F64) -> F64 {

@@ -94,6 +94,18 @@ pub fn Trial.run(quantity: Quantity, entries: [Entry], storm_level: StormLevel? 
       or every forecast: Amount { forecast <= threshold or winner.at(forecast) == forecast }
   }
 
+  // A curve of rain beat the threshold alone too, as each would be applied.
+  claim if result.winner is some(winner) and winner.dry_threshold is some(threshold) {
+    winner.is_threshold_only()
+      or beats(winner, Mapping.threshold_only(threshold).with_storm_level(storm_level), tested)
+  }
+
+  // No amount of rain is changed unless that helped on a withheld day that was forecast to be wet.
+  claim if result.winner is some(winner) and winner.dry_threshold is some(threshold) {
+    (any sample in tested { sample.forecast > threshold and is_improved(winner, sample) })
+      or every forecast: Amount { forecast <= threshold or winner.at(forecast) == forecast }
+  }
+
   // Drizzle never stays where removing it would have beaten the raw forecast.
   claim if has_enough and quantity is :rain and result.winner is none {
     Mapping.fit(quantity, outside.map(entry => entry.sample)).dry_threshold is some(learned)
@@ -225,6 +237,14 @@ spec fn days_reaching(entries: [Entry], amount: Int) -> Int {
 
 pub spec fn beats_raw(candidate: Mapping, samples: [Sample]) -> Bool {
   corrected_error(candidate, samples) < raw_error(samples)
+}
+
+spec fn beats(candidate: Mapping, rival: Mapping, samples: [Sample]) -> Bool {
+  corrected_error(candidate, samples) < corrected_error(rival, samples)
+}
+
+spec fn is_improved(candidate: Mapping, sample: Sample) -> Bool {
+  (candidate.at(sample.forecast) - sample.reading).abs() < (sample.forecast - sample.reading).abs()
 }
 
 spec fn raw_error(samples: [Sample]) -> Int {
