@@ -27,6 +27,8 @@
 12. Without a storm level, nothing under "Storm levels" below affects any answer or report.
 13. A temperature curve that's applied has a point at its season's third lowest learning forecast.
     Every pair counts, and equal forecasts each take a place.
+14. Rain's amounts are only changed by a curve that beat both the raw forecast and the threshold
+    alone, on months that played no part in learning it.
 
 ## Other rules
 - The seasons are December to February, March to May, June to August and September to November.
@@ -34,21 +36,24 @@
   for its season may be corrected too little.
 - Of a season's months that have any history, the 2nd, 6th, 10th and so on are withheld, however few
   days they have. So a short 2nd month can leave a season uncorrected until its 6th.
-- To "beat" the raw forecast is to have a strictly smaller mean absolute error on the season's
-  withheld months. A tie loses, and there's no margin, so a narrow win may be luck.
+- To "beat" the raw forecast or the threshold alone is to have a strictly smaller mean absolute
+  error on the season's withheld months. A tie loses, and there's no margin, so a narrow win may be
+  luck.
 - A date may have several pairs, such as one for each hour. It counts once toward the 20 days and
   in a report's numbers of days. In the curve, the learned threshold and the errors, every pair
   counts.
 - The whole correction of rain is only tried if at least five learning dates have a forecast above
-  the learned threshold. If it isn't tried, or loses, the threshold alone takes the same test, at
-  the learned threshold or the fifth highest forecast, whichever is lower.
+  the learned threshold. If it isn't tried, or loses to either the raw forecast or the threshold
+  alone, the threshold alone is tested against the raw forecast. That's at the learned threshold or
+  the fifth highest forecast, whichever is lower.
 - A whole correction that wins is applied unchanged, so storms that missed may shrink the next one
   through its curve. Take a June with six dates above the threshold, two of them missed forecasts of
-  25 mm, and a July of dry drizzle. The curve wins on the drizzle alone, and 25 becomes 2, unless
-  there's a storm level of 25 or less.
+  25 mm, and a July of dry drizzle with one day of light rain. If the curve helps on that day, it
+  wins, and 25 becomes 2, unless there's a storm level of 25 or less.
 - Forecasts are rounded to thousandths before they're compared, with the threshold alone too. So
   0.4004 is dry under a threshold of 0.4, and the fifth highest is of rounded forecasts.
-- A report's corrected error is that of the last correction that was tried.
+- A report's corrected error is that of the correction that's applied, or if none is, of the last
+  that was tried.
 - With the threshold alone, a forecast above it keeps its amount, to the nearest thousandth.
 - A day is dry only if its reading is zero. A rain forecast of zero always stays zero.
 - A rain forecast from -1 to 0 counts as zero, and comes out as zero even in a season that isn't

@@ -88,7 +88,9 @@ func main() {
   about two months of history before it can be corrected.
 - Where a report has `ThresholdOnly`, that season's drizzle becomes zero and other rain keeps its
   amount. That's tried when there are too few wet days to learn amounts from, or when the whole
-  correction loses its test.
+  correction fails to beat both the raw forecast and the threshold alone.
+- A few withheld days can't test every amount. A curve that wins on light rain is applied to heavy
+  rain too, and may be badly wrong there.
 - A curve of temperatures has a point at its season's third lowest learning forecast, so three cold
   nights are enough to learn from. One or two may still be missed, and a few wrong readings can move
   the cold end.
@@ -159,8 +161,11 @@ Of your forecasts:
 - A date counts once toward those 20 days. In learning and in the errors every pair counts, so a
   date with many pairs weighs more.
 - The whole correction, which changes amounts by a curve, is tried first. For rain that takes five
-  learning dates with a forecast above the learned dry threshold. If it isn't tried or it loses,
-  rain's threshold is tried alone.
+  learning dates with a forecast above the learned dry threshold, and it's applied exactly when it
+  beats both the raw forecast and the threshold alone. A tie loses. If it isn't tried or it loses,
+  rain's threshold is tried alone, against the raw forecast.
+- No amount of rain above the threshold is changed unless the correction brought at least one
+  withheld forecast above the threshold nearer to its reading.
 - The correction that's applied is the one that was tested, and it was fitted without the withheld
   months.
 - For the same date, a higher forecast never gives a lower result.
@@ -233,7 +238,7 @@ REVIEWS.md has examples.
   such years its chances add up to about the number of frosts, and about 80% of nights are within
   their range at a risk of 10. It hasn't been tried on a real station's records.
 - The division that turns a report's errors into means. The sums and the count are proved, and the
-  corrected sum is that of the last correction tried.
+  corrected sum is that of the correction that's applied, or if none is, of the last one tried.
 - That a history's order doesn't matter.
 - The Go package. It reads each date in its own location, checks the dates at run time, and converts
   values, answers, errors and reports. Its tests include concurrent calls and a million days of

@@ -281,7 +281,7 @@ pub data Report {
   withheld_months: List<YearMonth>,
 
   // The mean absolute errors of the withheld pairs, if there was a test. The corrected one is that
-  // of the last correction that was tried.
+  // of the correction that's applied, or if none is, of the last that was tried.
   raw_error: F64?,
   corrected_error: F64?,
 

@@ -338,10 +338,11 @@ test "drizzle that never came is removed, whatever the wet days got" (
   expect in_july(Correction.learn(:rain, june + july), [0.4]) == [0.0]
 }
 
-test "two storms that missed can still shrink the next, if the whole correction wins" {
+test "two storms that missed can still shrink the next, but only if the curve helped on a wet day" {
+  (wet_days, expected) = each((0, [25.0, 30.0]), (1, [2.0, 7.0]))
   june = month_of(6, [(22, 0.2, 0.0), (2, 1.0, 1.0), (4, 2.0, 2.0), (2, 25.0, 0.0)])
-  correction = Correction.learn(:rain, june + month_of(7, [(30, 0.2, 0.0)]))
-  expect in_july(correction, [25.0, 30.0]) == [2.0, 7.0]
+  july = month_of(7, [(30 - wet_days, 0.2, 0.0), (wet_days, 1.5, 1.0)])
+  expect in_july(Correction.learn(:rain, june + july), [25.0, 30.0]) == expected
 }
 
 test "light rain doesn't become a storm when no withheld day tested that" {

@@ -1,4 +1,4 @@
-// Learns one season's mappings, and keeps the first that beats the raw forecast on withheld months.
+// Learns one season's mappings, and keeps the best on withheld months if it beats the raw forecast.
 // For temperatures it also learns the misses, and keeps them if their ranges hold on those months.
 
 must not panic
@@ -36,7 +36,7 @@ pub type Trial {
   pub readonly learning_days: Size,
   pub readonly withheld_days: Size,
 
-  // These are of the last mapping that was tried, or none if there were too few days for a test.
+  // These are the winner's, or else the last candidate's. With too few days for a test, it's none.
   pub readonly errors: Errors? = none,
   pub readonly winner: Mapping? = none,
 
@@ -78,7 +78,7 @@ pub fn Trial.run(quantity: Quantity, entries: [Entry], storm_level: StormLevel? 
       and winner.keeps_frosts(outside.map(entry => entry.sample))
   }
 
-  // With enough days, the first candidate that beats the raw forecast always wins.
+  // With enough days, the first candidate that beats the raw forecast and the rest always wins.
   claim if result.errors is some(sums) {
     is_outcome(result.winner, sums, candidates(quantity, outside, storm_level), tested)
   }
@@ -141,6 +141,7 @@ pub fn Trial.run(quantity: Quantity, entries: [Entry], storm_level: StormLevel? 
   samples = withheld.map(entry => entry.sample)
   prove identical(samples, tested)
   (winner, errors) = try_in_turn(candidates(quantity, learning, storm_level), samples)
+  proof only_wet_days_beat_the_threshold(winner, samples)
   if quantity is :rain { return Trial { ..untested, errors, winner } }
 
   learned = Spread.learn(winner, learning.map(entry => entry.sample))
@@ -255,34 +256,46 @@ spec fn corrected_error(candidate: Mapping, samples: [Sample]) -> Int {
   samples.sum(sample => (candidate.at(sample.forecast) - sample.reading).abs())
 }
 
-// Returns the first mapping that beats the raw forecast, and the errors of the last that was tried.
+// Returns the first mapping that beats both the raw forecast and those after it, with its errors.
+// If none does, the errors are the last one's.
+//
+// Beating the raw forecast isn't enough, since a curve of rain could do that by its threshold.
 fn try_in_turn(mappings: [Mapping], samples: [Sample]) -> (Mapping?, Errors) {
   proved require mappings.size > 0
 
   claim is_outcome(result.0, result.1, mappings, samples)
   claim result.1.raw == raw_error(samples) and result.1.samples == samples.size
 
-  var at = 0
-  loop {
-    errors = measure(mappings[at], samples)
-    if errors.corrected < errors.raw { return (mappings[at], errors) }
-    at += 1
-    if at == mappings.size { return (none, errors) }
+  scores = mappings.map(candidate => measure(candidate, samples))
+  for at, errors in scores {
+    invariant every earlier in 0..at { not passes(mappings, earlier, samples) }
+
+    beats_the_rest = scores[at + 1..].all(later => errors.corrected < later.corrected)
+    prove passes(mappings, at, samples) == (errors.corrected < errors.raw and beats_the_rest)
+    if errors.corrected < errors.raw and beats_the_rest { return (mappings[at], errors) }
   }
+
+  (none, scores[scores.size - 1])
 }
 
-// Says that the winner is the first mapping to beat the raw forecast, and that the corrected error
-// is its own, or the last mapping's if none did.
+// Says that the winner is the first mapping to pass its test, and that the corrected error is its
+// own, or the last mapping's if none did.
 spec fn is_outcome(
   winner: Mapping?,
   errors: Errors,
   mappings: [Mapping],
   samples: [Sample],
 ) -> Bool {
-  first = mappings.find_where(candidate => beats_raw(candidate, samples))
+  first = range_list(0, mappings.size).find_where(at => passes(mappings, at, samples))
   last_tried = mappings.get(first else mappings.size - 1) else return false
   identical(winner, if first is none { none } else { some(last_tried) })
     and errors.corrected == corrected_error(last_tried, samples)
+}
+
+spec fn passes(mappings: [Mapping], at: Int, samples: [Sample]) -> Bool {
+  mappings.get(at) is some(candidate)
+    and beats_raw(candidate, samples)
+    and every later in at + 1..mappings.size { beats(candidate, mappings[later], samples) }
 }
 
 fn measure(candidate: Mapping, samples: [Sample]) -> Errors {

@@ -1,4 +1,5 @@
-// Lemmas for the claim that the threshold's ceiling is the fifth highest date's forecast.
+// Lemmas for the claims that the threshold's ceiling is the fifth highest date's forecast, and that
+// a curve of rain helped on a wet day.
 part of trial
 
 spec fn are_daily_highs(highs: Map<Date, Amount>, entries: [Entry]) -> Bool {
@@ -43,5 +44,22 @@ proof fn highs_rank_the_days(highs: Map<Date, Amount>, entries: [Entry], ranked:
     prove ranked.count(high => high >= amount)
       == ranked.size - curve.count_up_to(ranked, amount - 1)
     curve.counted_come_first(ranked, amount - 1)
+  }
+}
+
+// On the other days, a curve and its threshold alone give the same.
+proof fn only_wet_days_beat_the_threshold(winner: Mapping?, samples: [Sample]) {
+  claim if winner is some(whole)
+      and whole.dry_threshold is some(threshold)
+      and beats(
+        whole,
+        Mapping.threshold_only(threshold).with_storm_level(whole.storm_level),
+        samples,
+      ) {
+    any sample in samples { sample.forecast > threshold and is_improved(whole, sample) }
+  }
+
+  if samples.size > 0 {
+    only_wet_days_beat_the_threshold(winner, samples[..samples.size - 1])
   }
 }

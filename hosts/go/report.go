@@ -70,7 +70,8 @@ type Report struct {
 	WithheldMonths []Month // Oldest first.
 
 	// The mean absolute errors of the withheld pairs. With TooLittleHistory, both are left at 0.
-	// CorrectedError is that of the last correction tried, which for rain may be the threshold alone.
+	// CorrectedError is that of the correction that's applied. With NoBetter, it's that of the last
+	// one tried, which for rain is the threshold alone.
 	RawError, CorrectedError float64
 
 	// A rain forecast at or below this becomes exactly zero. It's 0 unless the verdict is Applied,
