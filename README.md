@@ -93,7 +93,10 @@ func main() {
   rain too, and may be badly wrong there.
 - A curve of temperatures has a point at its season's third lowest learning forecast, so three cold
   nights are enough to learn from. One or two may still be missed, and a few wrong readings can move
-  the cold end.
+  the cold end. From there to the next point it's a straight line, which can still miss a few milder
+  frosts.
+- All years weigh the same. If you move the sensor or get a new one, **drop the history from before
+  that,** or the old years will outvote the new.
 - Keep the **raw** forecasts for your history, and apply a correction to them only once.
 - A temperature has to be from -95 to 200, and rain at most 900, as a reading, a past forecast or a
   new one. So codes for a missing value such as -99.9 and 999 are refused, and the error gives the
@@ -145,6 +148,11 @@ new forecast's **outcomes** are its middle plus each of those misses.
   `RangesTested` and `RangesHeld`, and a season that fails keeps its correction.
 - **A chance of 0 or 1 only means that no past miss was large enough.** It isn't a promise, least of
   all after a short history.
+- **Withheld months aren't learned from,** so frosts that only came in one give no warning. A
+  forecast colder than any that was learned from is only an extrapolation, even if its chance is
+  known.
+- **A short history can't deliver a small risk.** After 20 learning days, about 5% of nights fall
+  below even the lowest outcome, and so below the range at a risk of 1.
 - A correction of rain refuses both questions with `ErrNotTemperature`. A bad level gets
   `ErrBadLevel` and a bad risk `ErrBadRisk`. Dates and forecasts are refused as by `Apply`.
 

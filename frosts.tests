@@ -69,6 +69,30 @@ test "a cold end that the withheld month doesn't share can lose the test" {
   expect report.corrected_error == 50_000.0 / 30.0 / 1000.0
 }
 
+test "a few milder frosts can still be missed, between the cold end and the next point" {
+  march = month_of(3, [(3, -10.0, -11.0), (3, -1.0, -2.0), (24, 10.0, 16.0)])
+  warm: Runs = [(30, 10.0, 16.0)]
+  correction = Correction.learn(:temperature, march + month_of(4, warm) + month_of(5, warm))
+  expect applied(correction, [-10.0, -1.0]) == [-11.0, 1.15]
+}
+
+fn steady_spring(reading: F64) -> List<Pair> {
+  runs: Runs = [(30, 0.0, reading)]
+  month_of(3, runs) + month_of(4, runs) + month_of(5, runs)
+}
+
+test "the years before a sensor moved outvote the one after, until they're dropped" {
+  (before, after) = (every_year(2022, 2025, steady_spring(2.0)), steady_spring(-3.0))
+  expect applied(Correction.learn(:temperature, before + after), [0.0]) == [2.0]
+  expect applied(Correction.learn(:temperature, after), [0.0]) == [-3.0]
+}
+
+test "frosts that only came in a withheld month give no warning" {
+  correction = spring([(15, 10.0, 9.0), (15, 14.0, 13.0)], [(19, 10.0, 9.0), (11, 3.0, -2.0)])
+  expect applied(correction, [3.0]) == [2.0]
+  expect correction.chances(april_10(1), [3.0], 0.0) == [0.0]
+}
+
 type Cold = Int where -20 <= it <= 5
 type Frost = Int where -30 <= it <= 0
 type Frosts = List<(Cold, Frost)> where 3 <= it.size <= 10
