@@ -1,11 +1,7 @@
 # Notes
 
 ## Open questions about the spec
-- **Should a forecast below the storm level ever be corrected to more than the level?** The ticket
-  says that it's corrected as before, but that can break rule 3. In a yard that gets twice its
-  forecast, with a level of 20, 15 would become 30 while 20 stayed 20. For now such a result stops
-  at the level, so both give 20. The other way to keep rule 3 is to raise the storms to match, but
-  then they wouldn't keep their amounts.
+None.
 
 ## Rules that must always hold
 1. My forecast is only changed by a correction that beat the raw forecast on withheld months. That
@@ -71,7 +67,8 @@
   forecast at or above the level keeps its amount, to the nearest thousandth. Both are rounded to
   thousandths before they're compared. In other seasons the level changes nothing.
 - A forecast below the level is corrected as it would be with no level, by whichever correction won,
-  but never to more than the level.
+  but never to more than the level, which keeps rule 3. In a yard that gets twice its forecast, with
+  a level of 20, both 15 and 20 give 20.
 - Storms are learned from like any other day, and the level doesn't change which corrections are
   tried, or their order. Their test scores each withheld forecast as it would be given, so a level
   can change the errors, the verdict and which correction wins.

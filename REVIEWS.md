@@ -1,4 +1,7 @@
 # Reviews
+The owner has decided all 16 points below, and each shows the answers at the time of its review.
+Since then, the curve has a point for the coldest nights (9), and a curve of rain has to beat the
+threshold alone (13, 14 and the two misses in 2). Everything else stays as it is.
 
 ## 2027-01-09, at b2b721b: no bug found
 Everything was tried on a release build, from a Go module of its own.
