@@ -69,7 +69,6 @@ proof fn cold_end_is_learned(knot: Knot, samples: [Sample]) {
     prove samples.count(sample => sample.forecast <= knot.forecast)
       <= samples.count(sample => sample.reading <= freezing)
     curve.counted_come_first(forecasts, knot.forecast - 1)
-    curve.counted_come_first(forecasts, knot.forecast)
     curve.counted_come_first(readings, freezing)
   }
 }
