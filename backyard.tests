@@ -1,4 +1,4 @@
-import ./weather { date, false_drizzle, frost_hollow, month_of, years }
+import ./tests/weather { date, false_drizzle, frost_hollow, month_of, years }
 
 test "a frost hollow is learned in every season" {
   report = Correction.learn(:temperature, frost_hollow(each(0..5), years(2020, 2022)))

@@ -1,6 +1,6 @@
 // The cold end of a season's curve, where there are only a few nights to learn from.
 import time { Date }
-import ./backyard { Correction, LikelyRange, Pair }
+import ../backyard { Correction, LikelyRange, Pair }
 import ./weather { date, month_of }
 
 type Runs = List<(Size, F64, F64)>

@@ -1,7 +1,7 @@
 // Made-up weather for the tests, in which the truth is known.
 import random
 import time { Date }
-import ./backyard { Pair }
+import ../backyard { Pair }
 
 pub fn date(year: time.Year, month: time.Month, day: time.Day) -> Date { Date { year, month, day } }
 

@@ -1,7 +1,7 @@
 // Rain that's learned with a storm level.
 import time { Date }
-import ./amounts { Quantity }
-import ./backyard { Correction, Pair }
+import ../amounts { Quantity }
+import ../backyard { Correction, Pair }
 import ./weather { date, month_of }
 
 type Runs = List<(Size, F64, F64)>

@@ -2,9 +2,9 @@
 // histories that are short, gappy, unsorted and full of ties and repeated dates.
 import random
 import time
-import ./amounts { Quantity }
-import ./backyard { Correction, LikelyRange, Pair }
-import ./seasons { Season }
+import ../amounts { Quantity }
+import ../backyard { Correction, LikelyRange, Pair }
+import ../seasons { Season }
 import ./weather { date, years }
 
 type Point { x: F64, y: F64 }

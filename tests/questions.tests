@@ -1,7 +1,7 @@
 // Tests of the two questions about a temperature: its chance of reaching a level, and its range.
 import time { Date }
-import ./backyard { Correction, LikelyRange, Pair }
-import ./seasons { Season }
+import ../backyard { Correction, LikelyRange, Pair }
+import ../seasons { Season }
 import ./weather { date, frost_hollow, month_of, years }
 
 // A month of forecasts of 5, which are corrected to 2, and then miss by -5 to 3.
