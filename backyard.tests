@@ -1,4 +1,5 @@
-import ./tests/weather { date, false_drizzle, frost_hollow, month_of, years }
+import ./tests/helpers { applied, applied_on, july_10, mean_error, summer }
+import ./tests/weather { Runs, date, false_drizzle, frost_hollow, two_months, years }
 
 test "a frost hollow is learned in every season" {
   report = Correction.learn(:temperature, frost_hollow(each(0..5), years(2020, 2022)))
@@ -93,12 +94,6 @@ test "of several bad pairs, the first is named" {
   expect Correction.learn(:rain, [good, no_reading, no_forecast]) fails :bad_reading(1)
 }
 
-fn applied(correction: Correction, dates: [Date], forecasts: [F64]) -> List<F64> {
-  var values = copy forecasts
-  correction.apply(dates, edit values)
-  values
-}
-
 test "each forecast is corrected by the season of its own date" {
   history = years(2023, 2023).map(day => {
     Pair { date: day, forecast: 5.0, reading: if day.month is 3..=5 { 2.0 } else { 5.0 } }
@@ -187,12 +182,12 @@ expect applied(Correction.learn(:rain, []), [], []).is_empty()
 
 test "a station's code for a missing reading isn't learned as weather" {
   (quantity, code) = each((Quantity.temperature, -99.9), (Quantity.rain, 999.0))
-  history = month_of(3, [(22, 5.0, 2.0), (8, 0.0, code)]) + month_of(4, [(30, 5.0, 2.0)])
+  history = two_months(3, [(22, 5.0, 2.0), (8, 0.0, code)], [(30, 5.0, 2.0)])
   expect Correction.learn(quantity, history) fails :bad_reading(22)
 }
 
 test "a code among new forecasts is refused, and changes none of them" {
-  history = month_of(3, [(30, 5.0, 2.0)]) + month_of(4, [(30, 5.0, 2.0)])
+  history = two_months(3, [(30, 5.0, 2.0)], [(30, 5.0, 2.0)])
   day = date(2027, 4, 1)
   var forecasts = [5.0, -99.9]
   expect Correction.learn(:temperature, history)
@@ -228,22 +223,19 @@ test "a code of all nines is refused everywhere, from -99 down and from 999 up" 
   expect_refused(each(Quantity.all), if nines < 0.0 { nines - decimals } else { nines + decimals })
 }
 
-fn in_july(correction: Correction, forecasts: [F64]) -> List<F64> {
-  applied(correction, List.filled(forecasts.size, date(2027, 7, 1)), forecasts)
-}
-
 test "one storm that missed doesn't hide the next, however many pairs it has" {
-  june = month_of(6, [
+  june: Runs = [
     (25, 0.2, 0.0),
     (1, 0.6, 0.0),
     (1, 1.0, 0.0),
     (1, 2.0, 0.0),
     (1, 3.0, 0.0),
     (1, 25.0, 0.0),
-  ])
+  ]
   repeats = List.filled(each(0, 6), Pair { date: date(2026, 6, 30), forecast: 25.0, reading: 0.0 })
-  correction = Correction.learn(:rain, june + repeats + month_of(7, [(30, 0.2, 0.0)]))
-  expect in_july(correction, [0.6, 1.0, 20.0, 25.0, 30.0]) == [0.0, 1.0, 20.0, 25.0, 30.0]
+  correction = Correction.learn(:rain, two_months(6, june, [(30, 0.2, 0.0)]) + repeats)
+  expect applied_on(correction, july_10, [0.6, 1.0, 20.0, 25.0, 30.0])
+    == [0.0, 1.0, 20.0, 25.0, 30.0]
   expect correction.report(:jun_to_aug) == Report {
     verdict: :applied,
     learning_days: 30,
@@ -261,17 +253,17 @@ test "one storm that missed doesn't hide the next, however many pairs it has" {
 
 test "the amounts of rain are only corrected from five wet days or more" {
   (wet_days, expected) = each((4, [0.0, 0.5, 10.0]), (5, [0.0, 0.052, 5.0]))
-  runs: List<(Size, F64, F64)> = [(30 - wet_days, 0.4, 0.0), (wet_days, 10.0, 5.0)]
-  correction = Correction.learn(:rain, month_of(6, runs) + month_of(7, runs))
-  expect in_july(correction, [0.4, 0.5, 10.0]) == expected
+  runs: Runs = [(30 - wet_days, 0.4, 0.0), (wet_days, 10.0, 5.0)]
+  correction = summer(runs, runs)
+  expect applied_on(correction, july_10, [0.4, 0.5, 10.0]) == expected
   report = correction.report(:jun_to_aug)
   expect report.dry_threshold == 0.4 and report.is_threshold_only == (wet_days == 4)
 }
 
 test "the threshold alone works in thousandths" {
-  correction =
-    Correction.learn(:rain, month_of(6, [(30, 0.4, 0.0)]) + month_of(7, [(30, 0.4, 0.0)]))
-  expect in_july(correction, [F64(F32(0.4)), 0.4004, 0.4006, 12.3456]) == [0.0, 0.0, 0.401, 12.346]
+  correction = summer([(30, 0.4, 0.0)], [(30, 0.4, 0.0)])
+  expect applied_on(correction, july_10, [F64(F32(0.4)), 0.4004, 0.4006, 12.3456])
+    == [0.0, 0.0, 0.401, 12.346]
 }
 
 // A forecast of over 1 mm for a day in June, in tenths, and how many pairs repeat it.
@@ -294,36 +286,30 @@ test "up to four storms that missed leave the drizzle dry, and other rain alone"
     })
   })
 
-  drizzle = month_of(6, [(30, 1.0, 0.0)]) + month_of(7, [(30, 1.0, 0.0)])
+  drizzle = two_months(6, [(30, 1.0, 0.0)], [(30, 1.0, 0.0)])
   correction = Correction.learn(:rain, missed + drizzle)
   expect correction.report(:jun_to_aug).dry_threshold == 1.0
-  expect in_july(correction, [1.0, 1.001, 25.0, 900.0]) == [0.0, 1.001, 25.0, 900.0]
+  expect applied_on(correction, july_10, [1.0, 1.001, 25.0, 900.0]) == [0.0, 1.001, 25.0, 900.0]
 }
 
-// Returns a June whose wet days got twice their forecast, and a July of these runs.
-fn after_a_soaking_june(july: [(Size, F64, F64)]) -> Correction {
-  Correction.learn(:rain, month_of(6, [(20, 0.4, 0.0), (10, 10.0, 20.0)]) + month_of(7, july))
-}
-
-fn is_near(error: F64?, expected: F64) -> Bool {
-  error is some(value) and (value - expected).abs() < 1e-12
-}
+// The wet days got twice their forecast.
+const soaking_june: Runs = [(20, 0.4, 0.0), (10, 10.0, 20.0)]
 
 test "drizzle is removed even if the wet days' amounts are erratic" {
-  correction = after_a_soaking_june([(20, 0.4, 0.0), (10, 10.0, 10.0)])
-  expect in_july(correction, [0.4, 0.5, 10.0]) == [0.0, 0.5, 10.0]
+  correction = summer(soaking_june, [(20, 0.4, 0.0), (10, 10.0, 10.0)])
+  expect applied_on(correction, july_10, [0.4, 0.5, 10.0]) == [0.0, 0.5, 10.0]
   report = correction.report(:jun_to_aug)
   expect report.verdict == :applied and report.is_threshold_only and report.dry_threshold == 0.4
-  expect is_near(report.raw_error, 8.0 / 30.0) and report.corrected_error == 0.0
+  expect report.raw_error == mean_error(8000, 30) and report.corrected_error == 0.0
 }
 
 test "the threshold alone loses a tie, and the report gives its error" {
-  correction = after_a_soaking_june([(10, 0.4, 0.0), (10, 0.4, 0.4), (10, 10.0, 10.0)])
-  expect in_july(correction, [0.4, 0.5, 10.0]) == [0.4, 0.5, 10.0]
+  correction = summer(soaking_june, [(10, 0.4, 0.0), (10, 0.4, 0.4), (10, 10.0, 10.0)])
+  expect applied_on(correction, july_10, [0.4, 0.5, 10.0]) == [0.4, 0.5, 10.0]
   report = correction.report(:jun_to_aug)
   expect report.verdict == :no_better and not report.is_threshold_only
   expect report.dry_threshold is none
-  expect is_near(report.raw_error, 4.0 / 30.0) and is_near(report.corrected_error, 4.0 / 30.0)
+  expect report.raw_error == mean_error(4000, 30) and report.corrected_error == mean_error(4000, 30)
 }
 
 type Millimeters = Int where 1 <= it <= 900
@@ -333,42 +319,40 @@ test "drizzle that never came is removed, whatever the wet days got" (
   in_june: Millimeters,
   later: Millimeters,
 ) {
-  june = month_of(6, [(20, 0.4, 0.0), (10, F64(forecast), F64(in_june))])
-  july = month_of(7, [(20, 0.4, 0.0), (10, F64(forecast), F64(later))])
-  expect in_july(Correction.learn(:rain, june + july), [0.4]) == [0.0]
+  june: Runs = [(20, 0.4, 0.0), (10, F64(forecast), F64(in_june))]
+  july: Runs = [(20, 0.4, 0.0), (10, F64(forecast), F64(later))]
+  expect applied_on(summer(june, july), july_10, [0.4]) == [0.0]
 }
 
 test "two storms that missed can still shrink the next, but only if the curve helped on a wet day" {
   (wet_days, expected) = each((0, [25.0, 30.0]), (1, [2.0, 7.0]))
-  june = month_of(6, [(22, 0.2, 0.0), (2, 1.0, 1.0), (4, 2.0, 2.0), (2, 25.0, 0.0)])
-  july = month_of(7, [(30 - wet_days, 0.2, 0.0), (wet_days, 1.5, 1.0)])
-  expect in_july(Correction.learn(:rain, june + july), [25.0, 30.0]) == expected
+  june: Runs = [(22, 0.2, 0.0), (2, 1.0, 1.0), (4, 2.0, 2.0), (2, 25.0, 0.0)]
+  july: Runs = [(30 - wet_days, 0.2, 0.0), (wet_days, 1.5, 1.0)]
+  expect applied_on(summer(june, july), july_10, [25.0, 30.0]) == expected
 }
 
 test "light rain doesn't become a storm when no withheld day tested that" {
-  june = month_of(6, [(20, 0.4, 0.0), (5, 1.0, 1.0), (5, 0.0, 30.0)])
-  correction = Correction.learn(:rain, june + month_of(7, [(30, 0.4, 0.0)]))
-  expect in_july(correction, [0.4, 1.0]) == [0.0, 1.0]
+  june: Runs = [(20, 0.4, 0.0), (5, 1.0, 1.0), (5, 0.0, 30.0)]
+  correction = summer(june, [(30, 0.4, 0.0)])
+  expect applied_on(correction, july_10, [0.4, 1.0]) == [0.0, 1.0]
   report = correction.report(:jun_to_aug)
   expect report.verdict == :applied and report.is_threshold_only and report.dry_threshold == 0.4
   expect report.raw_error == 0.4 and report.corrected_error == 0.0
 }
 
-// Returns a June whose wet days got half of their forecast, and a July of these runs.
-fn after_a_halved_june(july: [(Size, F64, F64)]) -> Correction {
-  Correction.learn(:rain, month_of(6, [(25, 0.4, 0.0), (5, 10.0, 5.0)]) + month_of(7, july))
-}
+// The wet days got half of their forecast.
+const halved_june: Runs = [(25, 0.4, 0.0), (5, 10.0, 5.0)]
 
 test "a whole correction that beats the raw forecast gives way to a better threshold alone" {
-  correction = after_a_halved_june([(28, 0.4, 0.0), (2, 10.0, 10.0)])
-  expect in_july(correction, [0.4, 10.0]) == [0.0, 10.0]
+  correction = summer(halved_june, [(28, 0.4, 0.0), (2, 10.0, 10.0)])
+  expect applied_on(correction, july_10, [0.4, 10.0]) == [0.0, 10.0]
   report = correction.report(:jun_to_aug)
   expect report.verdict == :applied and report.is_threshold_only and report.corrected_error == 0.0
 }
 
 test "the whole correction loses a tie with the threshold alone, and the least improvement wins" {
   (reading, expected) = each((7.5, 10.0), (7.499, 5.0))
-  correction = after_a_halved_june([(29, 0.4, 0.0), (1, 10.0, reading)])
-  expect in_july(correction, [0.4, 10.0]) == [0.0, expected]
+  correction = summer(halved_june, [(29, 0.4, 0.0), (1, 10.0, reading)])
+  expect applied_on(correction, july_10, [0.4, 10.0]) == [0.0, expected]
   expect correction.report(:jun_to_aug).is_threshold_only == (reading == 7.5)
 }

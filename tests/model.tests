@@ -5,6 +5,7 @@ import time
 import ../amounts { Quantity }
 import ../backyard { Correction, LikelyRange, Pair }
 import ../seasons { Season }
+import ./helpers { applied_on }
 import ./weather { date, years }
 
 type Point { x: F64, y: F64 }
@@ -205,8 +206,7 @@ fn expect_agreement(quantity: Quantity, given: [Pair], drop: F64, storm_level: F
     expect (report.verdict is :too_little_history) == (learning_days < 20 or withheld_days < 20)
 
     probes = List.filled_by(100, at => F64(at) / 4.0 - drop)
-    var results = copy probes
-    correction.apply(List.filled(100, date(2030, Int(season) * 3 + 1, 15)), edit results)
+    results = applied_on(correction, date(2030, Int(season) * 3 + 1, 15), probes)
     if report.verdict is not :applied { expect results == probes.map(x => plain_raw(quantity, x)) }
     if report.verdict is :too_little_history { continue }
 
@@ -321,9 +321,7 @@ fn thousandths(value: F64) -> F64 { (value * 1000.0).round() }
 
 // A middle is a forecast as it's corrected, which the tests above check. It's in thousandths.
 fn plain_middle(correction: Correction, day: time.Date, forecast: F64) -> F64 {
-  var values = [forecast]
-  correction.apply([day], edit values)
-  thousandths(values[0])
+  thousandths(applied_on(correction, day, [forecast])[0])
 }
 
 fn plain_range(middle: F64, misses: [F64], risk: Int) -> (F64, F64) {

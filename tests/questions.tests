@@ -1,22 +1,17 @@
 // Tests of the two questions about a temperature: its chance of reaching a level, and its range.
-import time { Date }
 import ../backyard { Correction, LikelyRange, Pair }
 import ../seasons { Season }
-import ./weather { date, frost_hollow, month_of, years }
+import ./helpers { applied, applied_on, april_10, chances_on, ranges_on, spring }
+import ./weather { Runs, date, frost_hollow, two_months, years }
 
 // A month of forecasts of 5, which are corrected to 2, and then miss by -5 to 3.
-const scattered: List<(Size, F64, F64)> = [
+const scattered: Runs = [
   (3, 5.0, -3.0),
   (6, 5.0, 0.0),
   (12, 5.0, 2.0),
   (6, 5.0, 3.0),
   (3, 5.0, 5.0),
 ]
-
-// Learns from March and from `more`, and withholds April.
-fn spring(march: [(Size, F64, F64)], april: [(Size, F64, F64)], more: [Pair] = []) -> Correction {
-  Correction.learn(:temperature, month_of(3, march) + month_of(4, april) + more)
-}
 
 fn usual_spring() -> Correction { spring(scattered, scattered) }
 
@@ -30,16 +25,16 @@ fn uncorrected_spring() -> Correction {
 
 fn spring_with_a_repeated_date() -> Correction {
   repeat = Pair { date: date(2026, 3, 30), forecast: 5.0, reading: -3.0 }
-  spring(scattered, scattered, List.filled(10, repeat))
+  Correction.learn(:temperature, two_months(3, scattered, scattered) + List.filled(10, repeat))
 }
 
 fn spring_without_misses() -> Correction {
-  runs: List<(Size, F64, F64)> = [(15, 0.0, -4.0), (15, 10.0, 10.0)]
+  runs: Runs = [(15, 0.0, -4.0), (15, 10.0, 10.0)]
   spring(runs, runs)
 }
 
 fn rainy_spring() -> Correction {
-  Correction.learn(:rain, month_of(3, [(30, 5.0, 2.0)]) + month_of(4, [(30, 5.0, 2.0)]))
+  Correction.learn(:rain, two_months(3, [(30, 5.0, 2.0)], [(30, 5.0, 2.0)]))
 }
 
 // Returns whether a season passed, how many pairs held, and how many were tested.
@@ -59,9 +54,7 @@ test "a season passes with 60%, and one that fails is still corrected" {
   expect score(spring_with_frosts(12)) == (true, 18, 30)
   failed = spring_with_frosts(13)
   expect score(failed) == (false, 17, 30)
-  var forecasts = [5.0]
-  failed.apply([date(2027, 4, 10)], edit forecasts)
-  expect forecasts == [2.0]
+  expect applied_on(failed, april_10, [5.0]) == [2.0]
 }
 
 test "a season may pass though its correction is no better" {
@@ -70,127 +63,124 @@ test "a season may pass though its correction is no better" {
 }
 
 test "a reading is rounded to thousandths before it's compared with its range" {
-  april: List<(Size, F64, F64)> = [(20, 5.0, -0.0004), (4, 5.0, 3.0004), (6, 5.0, 3.0006)]
+  april: Runs = [(20, 5.0, -0.0004), (4, 5.0, 3.0004), (6, 5.0, 3.0006)]
   expect score(spring(scattered, april)) == (true, 24, 30)
 }
 
-fn april_10(count: Size) -> List<Date> { List.filled(count, date(2027, 4, 10)) }
-
-fn chances(correction: Correction, forecasts: [F64], level: F64 = 0.0) -> List<F64?> {
-  correction.chances(april_10(forecasts.size), forecasts, level)
-}
-
 test "a chance is the share of the outcomes at or below the level" {
-  expect chances(usual_spring(), [0.0, 3.0, 5.0, 5.001, 8.0, 8.001])
+  expect chances_on(usual_spring(), april_10, [0.0, 3.0, 5.0, 5.001, 8.0, 8.001])
     == [1.0, 0.7, 0.3, 0.1, 0.1, 0.0]
-  expect chances(usual_spring(), [5.0], -3.0) == [0.1]
+  expect chances_on(usual_spring(), april_10, [5.0], -3.0) == [0.1]
 }
 
 test "a chance is unknown in a season that failed, or has too little history" {
   expect usual_spring().chances([date(2027, 5, 31), date(2027, 6, 1)], [5.0, 5.0], 0.0)
     == [0.3, none]
-  expect chances(spring_with_frosts(13), [5.0]) == [none]
+  expect chances_on(spring_with_frosts(13), april_10, [5.0]) == [none]
 }
 
 test "a chance counts every learning pair, and no withheld one" {
-  expect chances(spring_with_a_repeated_date(), [5.0]) == [0.475]
-  expect chances(spring_with_frosts(12), [5.0]) == [0.3]
+  expect chances_on(spring_with_a_repeated_date(), april_10, [5.0]) == [0.475]
+  expect chances_on(spring_with_frosts(12), april_10, [5.0]) == [0.3]
 }
 
 test "a chance starts from the corrected forecast, or the raw one if that was no worse" {
-  expect chances(spring_without_misses(), [2.857, 2.858]) == [1.0, 0.0]
-  expect chances(uncorrected_spring(), [1.0]) == [0.5]
+  expect chances_on(spring_without_misses(), april_10, [2.857, 2.858]) == [1.0, 0.0]
+  expect chances_on(uncorrected_spring(), april_10, [1.0]) == [0.5]
 }
 
 test "a level and an uncorrected forecast are rounded to the nearest thousandth" {
-  expect chances(usual_spring(), [5.0], -0.0004) == [0.3]
-  expect chances(usual_spring(), [5.0], -0.0006) == [0.1]
-  expect chances(uncorrected_spring(), [2.0004, 2.0006]) == [0.5, 0.0]
+  expect chances_on(usual_spring(), april_10, [5.0], -0.0004) == [0.3]
+  expect chances_on(usual_spring(), april_10, [5.0], -0.0006) == [0.1]
+  expect chances_on(uncorrected_spring(), april_10, [2.0004, 2.0006]) == [0.5, 0.0]
 }
 
 test "a level has to be from -95 to 200, even with empty lists" {
-  expect chances(usual_spring(), [5.0], -95.0) == [0.0]
-  expect chances(usual_spring(), [5.0], 200.0) == [1.0]
+  expect chances_on(usual_spring(), april_10, [5.0], -95.0) == [0.0]
+  expect chances_on(usual_spring(), april_10, [5.0], 200.0) == [1.0]
   level = each(-95.001, -95.0001, 200.0001, 200.001, F64.nan(), F64.infinity())
-  expect chances(usual_spring(), List.filled(each(0, 1), 5.0), level) fails :bad_level
+  expect chances_on(usual_spring(), april_10, List.filled(each(0, 1), 5.0), level) fails :bad_level
 }
 
 test "a chance is refused for bad forecasts, even in a season that hasn't passed" {
   correction = spring_with_frosts(each(12, 13))
-  expect chances(correction, [5.0, each(-99.9, 200.001, F64.nan())]) fails :bad_forecast(1)
-  expect correction.chances(april_10(each(0, 2)), [5.0], 0.0) fails :sizes_differ
-  expect chances(correction, []).is_empty()
+  expect chances_on(correction, april_10, [
+    5.0,
+    each(-99.9, 200.001, F64.nan()),
+  ]) fails :bad_forecast(1)
+  expect correction.chances(List.filled(each(0, 2), april_10), [5.0], 0.0) fails :sizes_differ
+  expect chances_on(correction, april_10, []).is_empty()
 }
 
 test "a correction of rain gives no chance, whatever else is wrong" {
   expect score(rainy_spring()) == (false, 0, 0)
   forecasts = List.filled(each(0, 1), each(5.0, -5.0))
-  expect chances(rainy_spring(), forecasts, each(0.0, -3.0)) fails :not_temperature
-}
-
-fn ranges(correction: Correction, forecasts: [F64], risk: Int = 10) -> List<LikelyRange?> {
-  correction.ranges(april_10(forecasts.size), forecasts, risk)
+  expect chances_on(rainy_spring(), april_10, forecasts, each(0.0, -3.0)) fails :not_temperature
 }
 
 fn between(low: F64, high: F64) -> LikelyRange? { LikelyRange { low, high } }
 
 test "a range leaves out its risk at each end, and has no limit" {
-  expect ranges(usual_spring(), [5.0, -95.0]) == [between(0.0, 3.0), between(-100.0, -97.0)]
-  expect ranges(usual_spring(), [5.0], each(1, 9)) == [between(-3.0, 5.0)]
-  expect ranges(usual_spring(), [5.0], 49) == [between(2.0, 2.0)]
+  expect ranges_on(usual_spring(), april_10, [5.0, -95.0])
+    == [between(0.0, 3.0), between(-100.0, -97.0)]
+  expect ranges_on(usual_spring(), april_10, [5.0], each(1, 9)) == [between(-3.0, 5.0)]
+  expect ranges_on(usual_spring(), april_10, [5.0], 49) == [between(2.0, 2.0)]
 }
 
 test "a range is unknown in a season that failed, or has too little history" {
   expect usual_spring().ranges([date(2027, 5, 31), date(2027, 6, 1)], [5.0, 5.0], 10)
     == [between(0.0, 3.0), none]
-  expect ranges(spring_with_frosts(13), [5.0]) == [none]
+  expect ranges_on(spring_with_frosts(13), april_10, [5.0]) == [none]
 }
 
 test "a range counts every learning pair, and no withheld one" {
-  expect ranges(spring_with_a_repeated_date(), [5.0]) == [between(-3.0, 3.0)]
-  expect ranges(spring_with_frosts(12), [5.0]) == [between(0.0, 3.0)]
+  expect ranges_on(spring_with_a_repeated_date(), april_10, [5.0]) == [between(-3.0, 3.0)]
+  expect ranges_on(spring_with_frosts(12), april_10, [5.0]) == [between(0.0, 3.0)]
 }
 
 test "a range starts from the corrected forecast, or the raw one if that was no worse" {
-  expect ranges(spring_without_misses(), [5.0]) == [between(3.0, 3.0)]
-  expect ranges(uncorrected_spring(), [1.0]) == [between(-1.0, 3.0)]
+  expect ranges_on(spring_without_misses(), april_10, [5.0]) == [between(3.0, 3.0)]
+  expect ranges_on(uncorrected_spring(), april_10, [1.0]) == [between(-1.0, 3.0)]
 }
 
 test "a range needn't lie on both sides of the middle" {
   correction = spring([(20, 5.0, 1.0), (10, 5.0, 4.0)], [(30, 5.0, 4.0)])
   expect correction.report(:mar_to_may).verdict == :no_better
-  expect ranges(correction, [5.0]) == [between(1.0, 4.0)]
+  expect ranges_on(correction, april_10, [5.0]) == [between(1.0, 4.0)]
 }
 
 test "the furthest accepted values give an exact range" {
   (forecast, reading, expected) = each((-95.0, 200.0, 495.0), (200.0, -95.0, -390.0))
   correction = spring([(30, forecast, reading)], [(30, forecast, reading)])
-  expect ranges(correction, [reading], each(1, 49)) == [between(expected, expected)]
+  expect ranges_on(correction, april_10, [reading], each(1, 49)) == [between(expected, expected)]
 }
 
 test "a risk has to be from 1 to 49, even with empty lists" {
   risk = each(0, 50, -1, 266, Int.min_value(), Int.max_value())
-  expect ranges(usual_spring(), List.filled(each(0, 1), 5.0), risk) fails :bad_risk
+  expect ranges_on(usual_spring(), april_10, List.filled(each(0, 1), 5.0), risk) fails :bad_risk
 }
 
 test "a range is refused for bad forecasts, even in a season that hasn't passed" {
   correction = spring_with_frosts(each(12, 13))
-  expect ranges(correction, [5.0, each(-99.9, 200.001, F64.nan())]) fails :bad_forecast(1)
-  expect correction.ranges(april_10(each(0, 2)), [5.0], 10) fails :sizes_differ
-  expect ranges(correction, []).is_empty()
+  expect ranges_on(correction, april_10, [
+    5.0,
+    each(-99.9, 200.001, F64.nan()),
+  ]) fails :bad_forecast(1)
+  expect correction.ranges(List.filled(each(0, 2), april_10), [5.0], 10) fails :sizes_differ
+  expect ranges_on(correction, april_10, []).is_empty()
 }
 
 test "a correction of rain gives no range, whatever else is wrong" {
   forecasts = List.filled(each(0, 1), each(5.0, -5.0))
-  expect ranges(rainy_spring(), forecasts, each(10, 0)) fails :not_temperature
+  expect ranges_on(rainy_spring(), april_10, forecasts, each(10, 0)) fails :not_temperature
 }
 
 test "it warns of frosts that the corrected low missed, in years that it never saw" {
   correction = Correction.learn(:temperature, frost_hollow(each(0..5), years(2020, 2022)))
   nights = frost_hollow(9, years(2023, 2032))
   (dates, forecasts) = (nights.map(pair => pair.date), nights.map(pair => pair.forecast))
-  var lows = copy forecasts, surprises = 0, warned = 0, expected_frosts = 0.0
-  correction.apply(dates, edit lows)
+  lows = applied(correction, dates, forecasts)
+  var surprises = 0, warned = 0, expected_frosts = 0.0
   for at, answer in correction.chances(dates, forecasts, 0.0) {
     chance = answer else panic("every season should pass")
     expected_frosts += chance

@@ -1,28 +1,15 @@
 // Rain that's learned with a storm level.
-import time { Date }
 import ../amounts { Quantity }
 import ../backyard { Correction, Pair }
-import ./weather { date, month_of }
-
-type Runs = List<(Size, F64, F64)>
+import ./helpers { applied_on, july_10, mean_error, summer }
+import ./weather { Runs, date }
 
 // The drizzle never comes, and other rain is half of its forecast.
 const halved: Runs = [(10, 0.4, 0.0), (10, 10.0, 5.0), (10, 30.0, 15.0)]
 
-// Learns from June, and withholds July.
-fn summer(june: Runs, july: Runs, storm_level: F64?) -> Correction {
-  Correction.learn(:rain, month_of(6, june) + month_of(7, july), storm_level)
-}
-
-fn applied(correction: Correction, forecasts: [F64], day: Date = date(2027, 7, 10)) -> List<F64> {
-  var values = copy forecasts
-  correction.apply(List.filled(values.size, day), edit values)
-  values
-}
-
 test "a storm keeps its amount, and is scored that way" {
   correction = summer(halved, halved, 20.0)
-  expect applied(correction, [0.4, 10.0, 19.999, 20.0, 30.0, 900.0])
+  expect applied_on(correction, july_10, [0.4, 10.0, 19.999, 20.0, 30.0, 900.0])
     == [0.0, 5.0, 9.999, 20.0, 30.0, 900.0]
   report = correction.report(:jun_to_aug)
   expect report.verdict == :applied and not report.is_threshold_only
@@ -32,24 +19,26 @@ test "a storm keeps its amount, and is scored that way" {
 
 test "with no storm level all rain is corrected, and with the highest nearly all" {
   forecasts = [0.4, 10.0, 19.999, 20.0, 30.0, 900.0]
-  expect summer(halved, halved, none).report(:jun_to_aug).corrected_error == 0.0
-  expect applied(summer(halved, halved, none), forecasts) == [0.0, 5.0, 9.999, 10.0, 15.0, 885.0]
-  expect applied(summer(halved, halved, 900.0), forecasts) == [0.0, 5.0, 9.999, 10.0, 15.0, 900.0]
+  expect summer(halved, halved).report(:jun_to_aug).corrected_error == 0.0
+  expect applied_on(summer(halved, halved), july_10, forecasts)
+    == [0.0, 5.0, 9.999, 10.0, 15.0, 885.0]
+  expect applied_on(summer(halved, halved, 900.0), july_10, forecasts)
+    == [0.0, 5.0, 9.999, 10.0, 15.0, 900.0]
 }
 
 test "the level and the forecast are both rounded, but only where a season is corrected" {
   correction = summer(halved, halved, each(19.9996, 20.0, 20.0004))
   forecasts = [19.9994, 19.9996, 25.0004]
-  expect applied(correction, forecasts) == [9.999, 20.0, 25.0]
-  expect applied(correction, forecasts, date(2027, 1, 10)) == forecasts
+  expect applied_on(correction, july_10, forecasts) == [9.999, 20.0, 25.0]
+  expect applied_on(correction, date(2027, 1, 10), forecasts) == forecasts
 }
 
 test "a correction that only won on storms is no better once they're left alone" {
   july: Runs = [(20, 10.0, 10.0), (10, 30.0, 15.0)]
-  expect applied(summer(halved, july, none), [0.4, 10.0, 30.0]) == [0.0, 5.0, 15.0]
+  expect applied_on(summer(halved, july), july_10, [0.4, 10.0, 30.0]) == [0.0, 5.0, 15.0]
 
   correction = summer(halved, july, 20.0)
-  expect applied(correction, [0.4, 10.0, 30.0, 30.0004]) == [0.4, 10.0, 30.0, 30.0004]
+  expect applied_on(correction, july_10, [0.4, 10.0, 30.0, 30.0004]) == [0.4, 10.0, 30.0, 30.0004]
   report = correction.report(:jun_to_aug)
   expect report.verdict == :no_better
   expect report.raw_error == 5.0 and report.corrected_error == 5.0
@@ -57,7 +46,7 @@ test "a correction that only won on storms is no better once they're left alone"
 
 test "the threshold alone is tried next, with storms left alone" {
   correction = summer(halved, [(10, 0.4, 0.0), (10, 10.0, 10.0), (10, 30.0, 15.0)], 20.0)
-  expect applied(correction, [0.4, 10.0, 30.0]) == [0.0, 10.0, 30.0]
+  expect applied_on(correction, july_10, [0.4, 10.0, 30.0]) == [0.0, 10.0, 30.0]
   report = correction.report(:jun_to_aug)
   expect report.is_threshold_only and report.corrected_error == 5.0
 }
@@ -65,44 +54,44 @@ test "the threshold alone is tried next, with storms left alone" {
 test "a curve that only beat the threshold alone on storms ties with it once they're left alone" {
   june: Runs = [(25, 0.4, 0.0), (5, 10.0, 5.0)]
   july: Runs = [(25, 0.4, 0.0), (5, 30.0, 25.0)]
-  expect applied(summer(june, july, none), [0.4, 10.0, 30.0]) == [0.0, 5.0, 25.0]
+  expect applied_on(summer(june, july), july_10, [0.4, 10.0, 30.0]) == [0.0, 5.0, 25.0]
 
   correction = summer(june, july, 20.0)
-  expect applied(correction, [0.4, 10.0, 30.0]) == [0.0, 10.0, 30.0]
+  expect applied_on(correction, july_10, [0.4, 10.0, 30.0]) == [0.0, 10.0, 30.0]
   report = correction.report(:jun_to_aug)
-  expect report.is_threshold_only and report.corrected_error == 25_000.0 / 30.0 / 1000.0
+  expect report.is_threshold_only and report.corrected_error == mean_error(25_000, 30)
 }
 
 test "storms are learned from, and count toward the five wet dates" {
   runs: Runs = [(25, 0.0, 0.0), (5, 30.0, 15.0)]
   correction = summer(runs, [(30, 10.0, 5.0)], 20.0)
-  expect applied(correction, [10.0, 30.0]) == [5.0, 30.0]
+  expect applied_on(correction, july_10, [10.0, 30.0]) == [5.0, 30.0]
 }
 
 test "in a yard that gets twice its forecast, lighter rain stops at the level, in the test too" {
   doubled: Runs = [(10, 5.0, 10.0), (10, 15.0, 30.0), (10, 30.0, 60.0)]
-  expect applied(summer(doubled, doubled, none), [15.0, 20.0]) == [30.0, 40.0]
+  expect applied_on(summer(doubled, doubled), july_10, [15.0, 20.0]) == [30.0, 40.0]
 
   correction = summer(doubled, doubled, 20.0)
-  expect applied(correction, [5.0, 9.999, 10.001, 15.0, 19.999, 20.0, 20.001])
+  expect applied_on(correction, july_10, [5.0, 9.999, 10.001, 15.0, 19.999, 20.0, 20.001])
     == [10.0, 19.998, 20.0, 20.0, 20.0, 20.0, 20.001]
-  expect correction.report(:jun_to_aug).corrected_error == 40_000.0 / 3.0 / 1000.0
+  expect correction.report(:jun_to_aug).corrected_error == mean_error(400_000, 30)
 }
 
 test "a storm is never dry, and the reported threshold stays below the level" {
   runs: Runs = [(10, 0.4, 0.0), (10, 25.0, 0.0), each((10, 25.0, 0.0), (10, 40.0, 40.0))]
-  expect summer(runs, runs, none).report(:jun_to_aug).dry_threshold == 25.0
+  expect summer(runs, runs).report(:jun_to_aug).dry_threshold == 25.0
 
   (level, threshold) = each((20.0, 19.999), (25.0, 24.999))
   correction = summer(runs, runs, level)
   expect correction.report(:jun_to_aug).dry_threshold == threshold
-  expect applied(correction, [0.4, threshold, level, 25.0]) == [0.0, 0.0, level, 25.0]
+  expect applied_on(correction, july_10, [0.4, threshold, level, 25.0]) == [0.0, 0.0, level, 25.0]
 }
 
 test "at the lowest level all rain is a storm, so no correction can win" {
   correction = summer(halved, halved, 0.001)
   expect correction.report(:jun_to_aug).verdict == :no_better
-  expect applied(correction, [-1.0, 0.0004, 0.4]) == [0.0, 0.0004, 0.4]
+  expect applied_on(correction, july_10, [-1.0, 0.0004, 0.4]) == [0.0, 0.0004, 0.4]
 }
 
 test "a storm level has to be from 0.001 to 900, before it's rounded" {

@@ -9,9 +9,11 @@ pub fn years(first: time.Year, last: time.Year) -> List<Date> {
   date(first, 1, 1).through(date(last, 12, 31))
 }
 
-// Returns one pair a day from the 1st of a month in 2026. Each run is a number of days, with their
-// forecast and their reading.
-pub fn month_of(month: time.Month, runs: [(Size, F64, F64)]) -> List<Pair> {
+// Each run is a number of days, with their forecast and their reading.
+pub type Runs = List<(Size, F64, F64)>
+
+// Returns one pair a day from the 1st of a month in 2026.
+pub fn month_of(month: time.Month, runs: Runs) -> List<Pair> {
   var pairs = List<Pair>()
   for (days, forecast, reading) in runs {
     for _ in 0..days {
@@ -20,6 +22,11 @@ pub fn month_of(month: time.Month, runs: [(Size, F64, F64)]) -> List<Pair> {
   }
 
   pairs
+}
+
+// Returns a month to learn from, and the next of its season, which is withheld.
+pub fn two_months(first: time.Month, learning: Runs, withheld: Runs) -> List<Pair> {
+  month_of(first, learning) + month_of(first + 1, withheld)
 }
 
 // Overnight lows in °C. Cold air pools in the hollow, so the colder the night, the worse the
