@@ -2,13 +2,14 @@ fn spread_of(misses: [Amount]) -> Spread {
   Spread.learn(none, misses.map(miss => Sample { forecast: 0, reading: miss }))
 }
 
-test "a miss is measured from the corrected forecast, or from the raw one if none won" {
-  samples = [(5000, 4000), (5000, -3000), (5000, 2000)].map(((forecast, reading)) => {
-    Sample { forecast, reading }
-  })
+fn six_of_each(amounts: [Amount]) -> List<Amount> { amounts.flat_map(it => List.filled(6, it)) }
 
-  expect Spread.learn(Mapping.fit(:temperature, samples), samples).misses == [-5000, 0, 2000]
-  expect Spread.learn(none, samples).misses == [-8000, -3000, -1000]
+test "a miss is measured from the corrected forecast, or from the raw one if none won" {
+  // A curve of temperatures needs 16 samples. This one corrects 5000 to the middle reading, 2000.
+  samples = six_of_each([4000, -3000, 2000]).map(reading => Sample { forecast: 5000, reading })
+  expect Spread.learn(Mapping.fit(:temperature, samples), samples).misses
+    == six_of_each([-5000, 0, 2000])
+  expect Spread.learn(none, samples).misses == six_of_each([-8000, -3000, -1000])
 }
 
 test "a chance counts the outcomes at the level, and each of several that are equal" {
