@@ -1,5 +1,5 @@
-import ./tests/helpers { applied }
-import ./tests/weather { date, false_drizzle, frost_hollow, two_months, years }
+import ./tests/helpers { applied, applied_on, july_10 }
+import ./tests/weather { Runs, date, false_drizzle, frost_hollow, month_of, two_months, years }
 
 test "a frost hollow is learned in every season" {
   report = Correction.learn(:temperature, frost_hollow(each(0..5), years(2020, 2022)))
@@ -102,6 +102,37 @@ test "each forecast is corrected by the season of its own date" {
   dates = [date(2024, 2, 29), date(2024, 3, 1), date(2024, 5, 31), date(9999, 6, 1)]
   expect applied(Correction.learn(:temperature, history), dates, [1.23456, 1.5, -7.0, 1.23456])
     == [1.23456, -1.5, -10.0, 1.23456]
+}
+
+test "a winter spans the new year, and the answers jump on a season's first day" {
+  frosty: Runs = [(28, 2.0, -2.0)]
+  mild: Runs = [(30, 2.0, 2.0)]
+  history = month_of(12, frosty, 2025) + month_of(1, frosty) + two_months(9, mild, mild)
+  correction = Correction.learn(:temperature, history)
+  expect correction.report(:dec_to_feb).withheld_months == [YearMonth { year: 2026, month: 1 }]
+
+  dates = [date(2027, 11, 30), date(2027, 12, 1), date(2028, 2, 29), date(2028, 3, 1)]
+  forecasts = List.filled(dates.size, 2.0)
+  expect applied(correction, dates, forecasts) == [2.0, -2.0, -2.0, 2.0]
+  expect correction.chances(dates, forecasts, 0.0) == [0.0, 1.0, 1.0, none]
+}
+
+test "a short second month leaves a season uncorrected until its sixth" {
+  dates = date(2025, 6, 1).through(date(2025, 7, 19))
+    + date(2025, 8, 1).through(date(2025, 8, 31))
+    + date(2026, 6, 1).through(date(2026, 7, 31))
+  five_months = dates.map(day => Pair { date: day, forecast: 12.0, reading: 9.0 })
+  before = Correction.learn(:temperature, five_months)
+  report = before.report(:jun_to_aug)
+  expect report.verdict == :too_little_history
+  expect (report.learning_days, report.withheld_days) == (122, 19)
+  expect applied_on(before, july_10, [12.0]) == [12.0]
+
+  after = Correction.learn(:temperature, five_months + month_of(8, [(1, 12.0, 9.0)]))
+  expect after.report(:jun_to_aug).withheld_months
+    == [YearMonth { year: 2025, month: 7 }, YearMonth { year: 2026, month: 8 }]
+  expect after.report(:jun_to_aug).withheld_days == 20
+  expect applied_on(after, july_10, [12.0]) == [9.0]
 }
 
 test "two mild days of hourly pairs don't hide the spring's frosts" {

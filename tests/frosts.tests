@@ -42,6 +42,18 @@ test "three cold nights are learned from, and two are missed" {
   expect applied_on(correction, april_10, [3.0]) == [expected]
 }
 
+test "a history that's given twice can change the answers, though it has the same days" {
+  once = two_months(3, [(2, 3.0, -2.0), (28, 10.0, 9.0)], mild)
+  (history, low, chance, ranges_tested) =
+    each((once, 2.0, 2.0 / 30.0, 30), (once + once, -2.0, 1.0, 60))
+  correction = Correction.learn(:temperature, history)
+  expect applied_on(correction, april_10, [3.0]) == [low]
+  expect chances_on(correction, april_10, [3.0]) == [chance]
+  report = correction.report(:mar_to_may)
+  expect (report.learning_days, report.withheld_days) == (30, 30)
+  expect report.ranges_tested == ranges_tested
+}
+
 test "below the third lowest forecast, a freak reading doesn't change the shift" {
   correction = spring([(1, 1.0, -40.0), (1, 2.0, -3.0), (1, 3.0, -2.0), (27, 10.0, 9.0)], mild)
   expect applied_on(correction, april_10, [1.0, 2.0, 3.0]) == [-4.0, -3.0, -2.0]

@@ -175,6 +175,24 @@ test "a correction of rain gives no range, whatever else is wrong" {
   expect ranges_on(rainy_spring(), april_10, forecasts, each(10, 0)) fails :not_temperature
 }
 
+test "in °F, frost is a level of 32" {
+  runs: Runs = [(10, 36.0, 30.0), (10, 36.0, 32.0), (10, 36.0, 34.0)]
+  correction = spring(runs, runs)
+  forecasts = [36.0, 38.0, 38.001]
+  expect applied_on(correction, april_10, forecasts) == [32.0, 34.0, 34.001]
+  expect chances_on(correction, april_10, forecasts, 32.0) == [20.0 / 30.0, 10.0 / 30.0, 0.0]
+  expect ranges_on(correction, april_10, [36.0]) == [between(30.0, 34.0)]
+}
+
+test "a forecast that's already corrected is taken for a raw one, with no error" {
+  correction = spring([(30, -2.0, 1.0)], [(30, -2.0, 1.0)])
+  expect chances_on(correction, april_10, [-4.0]) == [1.0]
+  corrected = applied_on(correction, april_10, [-4.0])
+  expect corrected == [-1.0]
+  expect chances_on(correction, april_10, corrected) == [0.0]
+  expect applied_on(correction, april_10, corrected) == [2.0]
+}
+
 test "it warns of frosts that the corrected low missed, in years that it never saw" {
   correction = Correction.learn(:temperature, frost_hollow(each(0..5), years(2020, 2022)))
   nights = frost_hollow(9, years(2023, 2032))

@@ -88,6 +88,16 @@ test "a storm is never dry, and the reported threshold stays below the level" {
   expect applied_on(correction, july_10, [0.4, threshold, level, 25.0]) == [0.0, 0.0, level, 25.0]
 }
 
+test "rain in inches has its threshold and its storm level in inches" {
+  runs: Runs = [(10, 0.01, 0.0), (10, 0.4, 0.2), (10, 1.2, 0.6)]
+  correction = summer(runs, runs, 0.8)
+  report = correction.report(:jun_to_aug)
+  expect report.verdict == :applied and not report.is_threshold_only
+  expect report.dry_threshold == 0.01
+  expect applied_on(correction, july_10, [0.01, 0.011, 0.012, 0.4, 0.799, 0.8])
+    == [0.0, 0.0, 0.001, 0.2, 0.399, 0.8]
+}
+
 test "at the lowest level all rain is a storm, so no correction can win" {
   correction = summer(halved, halved, 0.001)
   expect correction.report(:jun_to_aug).verdict == :no_better

@@ -12,12 +12,12 @@ pub fn years(first: time.Year, last: time.Year) -> List<Date> {
 // Each run is a number of days, with their forecast and their reading.
 pub type Runs = List<(Size, F64, F64)>
 
-// Returns one pair a day from the 1st of a month in 2026.
-pub fn month_of(month: time.Month, runs: Runs) -> List<Pair> {
+// Returns one pair a day from the 1st of a month.
+pub fn month_of(month: time.Month, runs: Runs, year: time.Year = 2026) -> List<Pair> {
   var pairs = List<Pair>()
   for (days, forecast, reading) in runs {
     for _ in 0..days {
-      pairs.push(Pair { date: date(2026, month, pairs.size + 1), forecast, reading })
+      pairs.push(Pair { date: date(year, month, pairs.size + 1), forecast, reading })
     }
   }
 

@@ -138,6 +138,15 @@ func TestBadHistoryIsRefused(t *testing.T) {
 	}
 }
 
+func TestAHistorysFaultsAreNamedInOrder(t *testing.T) {
+	pairs := []backyard.Pair{{Date: date(2026, 3, 1), Forecast: -99.9, Reading: -99.9}}
+	_, err := backyard.Learn(backyard.Temperature, pairs)
+	expectValueError(t, err, "forecast", 0)
+
+	_, err = backyard.Learn(backyard.Temperature, append(pairs, backyard.Pair{}))
+	expectValueError(t, err, "date", 1)
+}
+
 func TestACodeForAMissingReadingIsRefused(t *testing.T) {
 	for quantity, code := range map[backyard.Quantity]float64{
 		backyard.Temperature: -99.9,

@@ -160,6 +160,38 @@ func TestRangesAreRefused(t *testing.T) {
 	})
 }
 
+func TestAQuestionsFaultsAreNamedInOrder(t *testing.T) {
+	lows, rain := learn(t, backyard.Temperature, nil), learn(t, backyard.Rain, nil)
+	oneUnset, forecasts := append(april10(1), time.Time{}), []float64{-99.9}
+	badDate := &backyard.ValueError{Field: "date", Index: 1}
+	badForecast := &backyard.ValueError{Field: "forecast", Index: 0}
+
+	// Each row mends the fault that the one before it named.
+	for i, c := range []struct {
+		correction              *backyard.Correction
+		dates                   []time.Time
+		level                   float64
+		risk                    int
+		fromChances, fromRanges error
+	}{
+		{nil, oneUnset, 999, 0, backyard.ErrNotLearned, backyard.ErrNotLearned},
+		{rain, oneUnset, 999, 0, badDate, badDate},
+		{rain, april10(2), 999, 0, backyard.ErrNotTemperature, backyard.ErrNotTemperature},
+		{lows, april10(2), 999, 0, backyard.ErrBadLevel, backyard.ErrBadRisk},
+		{lows, april10(2), 0, 10, backyard.ErrSizesDiffer, backyard.ErrSizesDiffer},
+		{lows, april10(1), 0, 10, badForecast, badForecast},
+	} {
+		chances, err := c.correction.Chances(c.dates, forecasts, c.level)
+		if chances != nil || !reflect.DeepEqual(err, c.fromChances) {
+			t.Errorf("in row %d, got %v and error %v, want error %v", i, chances, err, c.fromChances)
+		}
+		ranges, err := c.correction.Ranges(c.dates, forecasts, c.risk)
+		if ranges != nil || !reflect.DeepEqual(err, c.fromRanges) {
+			t.Errorf("in row %d, got %v and error %v, want error %v", i, ranges, err, c.fromRanges)
+		}
+	}
+}
+
 // expectCertain asks both questions of a correction that has never missed.
 func expectCertain(t *testing.T, c *backyard.Correction, dates []time.Time, raw, want []float64) {
 	t.Helper()
