@@ -2,6 +2,8 @@
 
 must not panic
 
+part proofs/curve
+
 import ./amounts { Amount }
 
 // A forecast, and the reading that had the same rank in the history.
@@ -129,13 +131,6 @@ spec fn has_middle_reading(knot: Knot, forecasts: [Amount], readings: [Amount]) 
   readings.get(middle_of_equals(forecasts, knot.forecast)) == knot.reading
 }
 
-proof fn matched_knots_rise(low: Knot, high: Knot, forecasts: [Amount], readings: [Amount]) {
-  require forecasts.is_sorted() and readings.is_sorted()
-  require is_matched(low, forecasts, readings) and is_matched(high, forecasts, readings)
-
-  claim if low.forecast < high.forecast { low.reading <= high.reading }
-}
-
 // Says that the knot's reading has a rank that its forecast has too.
 spec fn is_matched(knot: Knot, forecasts: [Amount], readings: [Amount]) -> Bool {
   any rank in 0..min(forecasts.size, readings.size) {
@@ -178,13 +173,6 @@ pub spec fn count_up_to(amounts: [Amount], limit: Int) -> Int {
   amounts.count(amount => amount <= limit)
 }
 
-// In a sorted list, a count of the amounts up to a limit is also where the higher ones start.
-pub proof fn counted_come_first(sorted: [Amount], limit: Int) {
-  require sorted.is_sorted()
-
-  claim every rank, amount in sorted { (amount <= limit) == (rank < count_up_to(sorted, limit)) }
-}
-
 // Interpolates between the knots. Beyond them it keeps the nearest one's offset, since following
 // the last slope would magnify its noise just when the weather is extreme.
 pub fn Curve.at(self, forecast: Amount) -> Int {
@@ -222,10 +210,4 @@ spec fn is_on_line(low: Knot, high: Knot, forecast: Int, value: Int) -> Bool {
   width = high.forecast - low.forecast
   weighted = low.reading * (high.forecast - forecast) + high.reading * (forecast - low.forecast)
   value * width <= weighted < (value + 1) * width
-}
-
-pub proof fn curve_never_falls(curve: Curve, low: Amount, high: Amount) {
-  require low <= high
-
-  claim curve.at(low) <= curve.at(high)
 }

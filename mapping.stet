@@ -244,12 +244,3 @@ pub fn Mapping.ignoring_storms(self, forecast: Amount) -> Int {
   line = @curve else return forecast
   line.at(forecast)
 }
-
-pub proof fn mapping_never_falls(mapping: Mapping, low: Amount, high: Amount) {
-  require low <= high
-
-  claim mapping.at(low) <= mapping.at(high)
-
-  // The curve never falls, and for rain it starts from zero at the threshold.
-  if mapping.curve is some(line) { curve.curve_never_falls(line, low, high) }
-}

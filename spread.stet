@@ -2,6 +2,8 @@
 
 must not panic
 
+part proofs/spread
+
 import ./amounts { Amount }
 import ./mapping { Mapping, Sample }
 
@@ -52,7 +54,7 @@ pub fn Spread.chance(self, middle: Middle, level: Amount) -> F64 {
   claim (result == 0.0) == @misses.all(miss => middle + miss > level)
   claim (result == 1.0) == @misses.all(miss => middle + miss <= level)
 
-  proof counted_come_first(self, middle, level)
+  proof low_outcomes_come_first(self, middle, level)
   F64(@misses.partition_point(miss => middle + miss <= level)) / F64(@misses.size)
 }
 
@@ -69,30 +71,9 @@ pub fn Spread.range(self, middle: Middle, risk: Risk) -> (Int, Int) {
   left_out = @misses.size * risk / 100
   low = middle + @misses[left_out]
   high = middle + @misses[@misses.size - 1 - left_out]
-  proof counted_come_first(self, middle, low - 1)
-  proof counted_come_first(self, middle, low)
-  proof counted_come_first(self, middle, high - 1)
-  proof counted_come_first(self, middle, high)
+  proof low_outcomes_come_first(self, middle, low - 1)
+  proof low_outcomes_come_first(self, middle, low)
+  proof low_outcomes_come_first(self, middle, high - 1)
+  proof low_outcomes_come_first(self, middle, high)
   (low, high)
-}
-
-// The misses are sorted, so a count of the outcomes up to a level is where the higher ones start.
-proof fn counted_come_first(spread: Spread, middle: Int, level: Int) {
-  claim every rank, miss in spread.misses {
-    (middle + miss <= level) == (rank < spread.count_up_to(middle, level))
-  }
-}
-
-pub proof fn chances_keep_order(
-  spread: Spread,
-  cold: Middle,
-  warm: Middle,
-  low_level: Amount,
-  high_level: Amount,
-) {
-  require cold <= warm and low_level <= high_level
-
-  claim spread.chance(warm, low_level) <= spread.chance(cold, high_level)
-
-  prove spread.count_up_to(warm, low_level) <= spread.count_up_to(cold, high_level)
 }

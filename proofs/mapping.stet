@@ -1,4 +1,5 @@
-// Lemmas for the claims that the dry threshold is the best one, and that frosts are kept.
+// Lemmas for the claims that the dry threshold is the best one, that frosts are kept, and that a
+// mapping never falls.
 part of mapping
 
 proof fn order_does_not_move_threshold(a: [Amount], b: [Amount], dry_days: Int) {
@@ -83,4 +84,13 @@ proof fn sorting_keeps_counts(samples: [Sample], limit: Int) {
   spec readings = samples.map(sample => sample.reading)
   prove count_up_to(forecasts, limit) == samples.count(sample => sample.forecast <= limit)
   prove count_up_to(readings, limit) == samples.count(sample => sample.reading <= limit)
+}
+
+pub proof fn mapping_never_falls(mapping: Mapping, low: Amount, high: Amount) {
+  require low <= high
+
+  claim mapping.at(low) <= mapping.at(high)
+
+  // The curve never falls, and for rain it starts from zero at the threshold.
+  if mapping.curve is some(line) { curve.curve_never_falls(line, low, high) }
 }
