@@ -33,7 +33,7 @@ pub fn Curve.starting_at(self, first: Knot) -> Curve {
 
 // Matches the distribution of the forecasts to that of the readings.
 //
-// The n days are cut into about √n bands by rank, with a knot in the middle of each. So a longer
+// The n pairs are cut into about √n bands by rank, with a knot in the middle of each. So a longer
 // history gives both a finer curve and a steadier one, and one freak reading doesn't set its end.
 pub fn Curve.fit(forecasts: [Amount], readings: [Amount]) -> Curve {
   proved require forecasts.size == readings.size and forecasts.size > 0
@@ -67,13 +67,13 @@ pub fn Curve.fit(forecasts: [Amount], readings: [Amount]) -> Curve {
 // The rank of the third lowest forecast. A knot any lower could rest on one freak reading.
 const cold_rank = 2
 
-// With at least this many days, no band has its middle below that rank.
-pub const min_cold_end_days = 16
+// With at least this many pairs, no band has its middle below that rank.
+pub const min_cold_end_pairs = 16
 
 // Like `fit`, but with a knot at the third lowest forecast too. A few frosts are only a small part
 // of the lowest band, so without it they'd be shifted like the mild nights.
 pub fn Curve.fit_with_cold_end(forecasts: [Amount], readings: [Amount]) -> Curve {
-  proved require forecasts.size == readings.size and forecasts.size >= min_cold_end_days
+  proved require forecasts.size == readings.size and forecasts.size >= min_cold_end_pairs
   proved require forecasts.is_sorted() and readings.is_sorted()
 
   claim is_fitted_with_cold_end(result.knots, forecasts, readings)
@@ -120,11 +120,11 @@ spec fn is_in_band(knot: Knot, forecasts: [Amount], bands: Int, band: Int) -> Bo
   forecasts.get(band_middle(forecasts.size, bands, band)) == knot.forecast
 }
 
-// Returns the rank in the middle of a band. The bands are all the same size, and the days that are
+// Returns the rank in the middle of a band. The bands are all the same size, and the pairs that are
 // left over are shared between the two ends.
-spec fn band_middle(days: Int, bands: Int, band: Int) -> Int {
-  size = days / max(bands, 1)
-  (days - bands * size + (2 * band + 1) * size) / 2
+spec fn band_middle(pairs: Int, bands: Int, band: Int) -> Int {
+  size = pairs / max(bands, 1)
+  (pairs - bands * size + (2 * band + 1) * size) / 2
 }
 
 spec fn has_middle_reading(knot: Knot, forecasts: [Amount], readings: [Amount]) -> Bool {

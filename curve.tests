@@ -53,7 +53,7 @@ test "the knots are centered on the history, whatever its size" {
 }
 
 test "the cold end adds a knot at the third lowest forecast, unless a band has one there" {
-  size = each(min_cold_end_days..200)
+  size = each(min_cold_end_pairs..200)
   ranks = List.filled_by(size, rank => Amount(rank))
   expect Curve.fit_with_cold_end(ranks, ranks).knots
     == [knot(2, 2)] + fitted(ranks, ranks).knots.filter(it => it.forecast != 2)

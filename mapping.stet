@@ -7,7 +7,8 @@ part proofs/mapping
 import ./amounts { Amount, Quantity }
 import ./curve { Curve, Knot, count_up_to, is_fitted, middle_of_equals, middle_rank }
 
-// One day's raw forecast, and what the station read.
+// One pair's raw forecast, and what the station read. A day may have several pairs, and a sample
+// has no date, so everything here counts pairs and not days.
 pub data Sample { forecast: Amount, reading: Amount }
 
 pub spec fn Sample.could_be_rain(self) -> Bool { @forecast >= 0 and @reading >= 0 }
@@ -63,7 +64,7 @@ pub fn Mapping.applied_threshold(self) -> Amount? {
 
 // Returns the whole correction, which has a curve.
 pub fn Mapping.fit(quantity: Quantity, samples: [Sample]) -> Mapping {
-  proved require samples.size >= if quantity is :temperature { curve.min_cold_end_days } else { 1 }
+  proved require samples.size >= if quantity is :temperature { curve.min_cold_end_pairs } else { 1 }
   proved require if quantity is :rain {
     every sample in samples { sample.could_be_rain() }
   }
@@ -81,7 +82,7 @@ pub fn Mapping.fit(quantity: Quantity, samples: [Sample]) -> Mapping {
   }
 
   claim if quantity is :rain {
-    is_fitted_to_wet_days(result, ranked_forecasts, ranked_readings)
+    is_fitted_to_wet_pairs(result, ranked_forecasts, ranked_readings)
   }
 
   claim not result.is_threshold_only()
@@ -117,7 +118,7 @@ pub spec fn Mapping.starts_at_third_lowest(self, samples: [Sample]) -> Bool {
   @curve is some(line) and is_third_lowest(line.knots[0].forecast, samples)
 }
 
-// Says that if every night up to the third lowest forecast froze, then no forecast that low is
+// Says that if every pair up to the third lowest forecast froze, then no forecast that low is
 // corrected to above freezing. That holds wherever the caller's unit has its freezing point.
 pub spec fn Mapping.keeps_frosts(self, samples: [Sample]) -> Bool {
   every cold: Amount {
@@ -135,7 +136,7 @@ spec fn is_third_lowest(forecast: Int, samples: [Sample]) -> Bool {
     and samples.count(sample => sample.forecast <= forecast) >= 3
 }
 
-// The curve rises from zero at the threshold. Its other knots come from the wet days alone, since
+// The curve rises from zero at the threshold. Its other knots come from the wet pairs alone, since
 // the dry ones are often the majority and would use up most of them.
 fn fit_rain(forecasts: [Amount], readings: [Amount]) -> Mapping {
   proved require forecasts.size == readings.size and forecasts.is_sorted() and readings.is_sorted()
@@ -143,7 +144,7 @@ fn fit_rain(forecasts: [Amount], readings: [Amount]) -> Mapping {
 
   claim result.dry_threshold is some(learned)
     and is_best_threshold(learned, forecasts, readings.count(reading => reading == 0))
-  claim is_fitted_to_wet_days(result, forecasts, readings)
+  claim is_fitted_to_wet_pairs(result, forecasts, readings)
 
   threshold = highest_dry_forecast(forecasts, readings.count(reading => reading == 0))
   dry = Knot { forecast: threshold, reading: 0 }
@@ -159,28 +160,28 @@ fn fit_rain(forecasts: [Amount], readings: [Amount]) -> Mapping {
 }
 
 // Says that after its knot at the threshold, the curve is fitted to all of the ranks above that.
-spec fn is_fitted_to_wet_days(mapping: Mapping, forecasts: [Amount], readings: [Amount]) -> Bool {
+spec fn is_fitted_to_wet_pairs(mapping: Mapping, forecasts: [Amount], readings: [Amount]) -> Bool {
   threshold = mapping.dry_threshold else return false
   line = mapping.curve else return false
   dry = count_up_to(forecasts, threshold)
   dry <= readings.size and is_fitted(line.knots[1..], forecasts[dry..], readings[dry..])
 }
 
-// Returns the threshold that makes as many forecasts dry as the station had dry days, or as near to
+// Returns the threshold that makes as many forecasts dry as there were dry readings, or as near to
 // that as equal forecasts allow. A forecast of zero is always dry, so rain is never invented.
-fn highest_dry_forecast(forecasts: [Amount], dry_days: Int) -> Amount {
-  proved require forecasts.is_sorted() and 0 <= dry_days <= forecasts.size
+fn highest_dry_forecast(forecasts: [Amount], dry_pairs: Int) -> Amount {
+  proved require forecasts.is_sorted() and 0 <= dry_pairs <= forecasts.size
   proved require forecasts.all(forecast => forecast >= 0)
 
-  claim is_best_threshold(result, forecasts, dry_days)
+  claim is_best_threshold(result, forecasts, dry_pairs)
 
-  for rank in reverse 0..dry_days {
-    invariant every above in rank..dry_days {
-      middle_of_equals(forecasts, forecasts[above]) >= dry_days
+  for rank in reverse 0..dry_pairs {
+    invariant every above in rank..dry_pairs {
+      middle_of_equals(forecasts, forecasts[above]) >= dry_pairs
     }
 
-    if middle_rank(forecasts, rank) < dry_days {
-      proof last_mostly_dry_is_best(forecasts, dry_days, forecasts[rank])
+    if middle_rank(forecasts, rank) < dry_pairs {
+      proof last_mostly_dry_is_best(forecasts, dry_pairs, forecasts[rank])
       return forecasts[rank]
     }
   }
@@ -188,23 +189,23 @@ fn highest_dry_forecast(forecasts: [Amount], dry_days: Int) -> Amount {
   0
 }
 
-// Says that no threshold comes nearer to the station's number of dry days, and that no lower one
-// comes as near. So a day is never made dry unless that improves the count.
-spec fn is_best_threshold(threshold: Int, forecasts: [Amount], dry_days: Int) -> Bool {
+// Says that no threshold comes nearer to the number of dry readings, and that no lower one comes as
+// near. So a forecast is never made dry unless that improves the count.
+spec fn is_best_threshold(threshold: Int, forecasts: [Amount], dry_pairs: Int) -> Bool {
   opaque
 
-  own = miscount(threshold, forecasts, dry_days)
+  own = miscount(threshold, forecasts, dry_pairs)
   threshold >= 0 and every other: Amount {
     if other >= threshold {
-      own <= miscount(other, forecasts, dry_days)
+      own <= miscount(other, forecasts, dry_pairs)
     } else {
-      other < 0 or own < miscount(other, forecasts, dry_days)
+      other < 0 or own < miscount(other, forecasts, dry_pairs)
     }
   }
 }
 
-spec fn miscount(threshold: Int, forecasts: [Amount], dry_days: Int) -> Int {
-  (count_up_to(forecasts, threshold) - dry_days).abs()
+spec fn miscount(threshold: Int, forecasts: [Amount], dry_pairs: Int) -> Int {
+  (count_up_to(forecasts, threshold) - dry_pairs).abs()
 }
 
 // Returns the corrected forecast, in thousandths.

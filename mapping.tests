@@ -1,17 +1,17 @@
 fn fit(quantity: Quantity, forecasts: [Amount], readings: [Amount]) -> Mapping {
   require forecasts.size == readings.size
-  require forecasts.size >= if quantity is :temperature { curve.min_cold_end_days } else { 1 }
+  require forecasts.size >= if quantity is :temperature { curve.min_cold_end_pairs } else { 1 }
   require quantity is :temperature or (forecasts + readings).all(amount => amount >= 0)
 
-  samples = List.filled_by(forecasts.size, day => {
-    Sample { forecast: forecasts[day], reading: readings[day] }
+  samples = List.filled_by(forecasts.size, at => {
+    Sample { forecast: forecasts[at], reading: readings[at] }
   })
 
   Mapping.fit(quantity, samples)
 }
 
 test "a temperature has no dry threshold, and may be below zero" {
-  forecasts = List.filled_by(18, day => Amount(3000 - day % 3 * 1000))
+  forecasts = List.filled_by(18, at => Amount(3000 - at % 3 * 1000))
   mapping = fit(:temperature, forecasts, forecasts.map(forecast => Amount(forecast - 3000)))
   expect mapping.dry_threshold is none
   expect mapping.at(500) == -2500
@@ -25,17 +25,17 @@ test "drizzle that never arrived sets the threshold" {
   expect mapping.at(20_000) == 19_000
 }
 
-test "equal forecasts are dry if most of their days were" {
+test "equal forecasts are dry if most of their readings were" {
   forecasts: List<Amount> = [100, 500, 500, 500, 4000]
   expect fit(:rain, forecasts, [0, 0, 0, 700, 4000]).dry_threshold == 500
   expect fit(:rain, forecasts, [0, 0, 600, 700, 4000]).dry_threshold == 100
 }
 
-test "equal forecasts stay wet if just half of their days were dry" {
+test "equal forecasts stay wet if just half of their readings were dry" {
   expect fit(:rain, [100, 500, 500, 4000], [0, 0, 700, 4000]).dry_threshold == 100
 }
 
-test "a trace of rain isn't a dry day" {
+test "a trace of rain isn't a dry reading" {
   expect fit(:rain, [100, 200, 300], [0, 1, 1]).dry_threshold == 100
 }
 
@@ -52,17 +52,17 @@ test "a season that never had rain still passes on a storm" {
   expect mapping.at(30_000) == 29_400
 }
 
-type Drizzle = Int where 0 <= it <= 5  // With so few values, many days are equal.
+type Drizzle = Int where 0 <= it <= 5  // With so few values, many pairs are equal.
 
-test "no threshold matches the number of dry days better" (days: List<(Drizzle, Drizzle)>) {
-  if days.is_empty() { return }
+test "no threshold matches the number of dry readings better" (pairs: List<(Drizzle, Drizzle)>) {
+  if pairs.is_empty() { return }
 
-  samples = days.map(((forecast, reading)) => Sample { forecast, reading })
+  samples = pairs.map(((forecast, reading)) => Sample { forecast, reading })
   learned = Mapping.fit(:rain, samples).dry_threshold else panic("rain has a threshold")
-  dry_days = samples.count(sample => sample.reading == 0)
-  miss = (samples.count(sample => sample.forecast <= learned) - dry_days).abs()
+  dry_pairs = samples.count(sample => sample.reading == 0)
+  miss = (samples.count(sample => sample.forecast <= learned) - dry_pairs).abs()
   for other in 0..=5 {
-    expect miss <= (samples.count(sample => sample.forecast <= other) - dry_days).abs()
+    expect miss <= (samples.count(sample => sample.forecast <= other) - dry_pairs).abs()
   }
 }
 

@@ -20,7 +20,8 @@ pub fn Season.of(date: Date) -> Season {
   }
 }
 
-// Takes the month of each day in one season's history, and returns those to withhold, oldest first.
+// Takes the month of each pair in one season's history, and returns those to withhold, oldest
+// first.
 //
 // Whole months are withheld because one day's weather is much like the next one's, so a test on
 // scattered days would flatter the correction. It's every fourth month, since every third would be

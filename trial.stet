@@ -141,7 +141,7 @@ pub fn Trial.run(quantity: Quantity, entries: [Entry], storm_level: StormLevel? 
   samples = withheld.map(entry => entry.sample)
   prove identical(samples, tested)
   (winner, errors) = try_in_turn(candidates(quantity, learning, storm_level), samples)
-  proof only_wet_days_beat_the_threshold(winner, samples)
+  proof only_wet_pairs_beat_the_threshold(winner, samples)
   if quantity is :rain { return Trial { ..untested, errors, winner } }
 
   learned = Spread.learn(winner, learning.map(entry => entry.sample))

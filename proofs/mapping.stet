@@ -2,32 +2,32 @@
 // mapping never falls.
 part of mapping
 
-proof fn order_does_not_move_threshold(a: [Amount], b: [Amount], dry_days: Int) {
+proof fn order_does_not_move_threshold(a: [Amount], b: [Amount], dry_pairs: Int) {
   require is_permutation(a, b)
 
   claim every threshold: Amount {
-    is_best_threshold(threshold, a, dry_days) == is_best_threshold(threshold, b, dry_days)
+    is_best_threshold(threshold, a, dry_pairs) == is_best_threshold(threshold, b, dry_pairs)
   }
 }
 
-// A forecast is mostly dry if its middle rank is among the dry days'. The best threshold is the
+// A forecast is mostly dry if its middle rank is among the dry pairs'. The best threshold is the
 // highest such forecast, or zero if there's none.
-proof fn last_mostly_dry_is_best(forecasts: [Amount], dry_days: Int, threshold: Amount) {
-  require forecasts.is_sorted() and 0 <= dry_days <= forecasts.size and threshold >= 0
+proof fn last_mostly_dry_is_best(forecasts: [Amount], dry_pairs: Int, threshold: Amount) {
+  require forecasts.is_sorted() and 0 <= dry_pairs <= forecasts.size and threshold >= 0
   require threshold == 0
-    or forecasts.has(threshold) and middle_of_equals(forecasts, threshold) < dry_days
-  require every rank in 0..dry_days {
-    if forecasts[rank] > threshold { middle_of_equals(forecasts, forecasts[rank]) >= dry_days }
+    or forecasts.has(threshold) and middle_of_equals(forecasts, threshold) < dry_pairs
+  require every rank in 0..dry_pairs {
+    if forecasts[rank] > threshold { middle_of_equals(forecasts, forecasts[rank]) >= dry_pairs }
   }
 
-  claim is_best_threshold(threshold, forecasts, dry_days)
+  claim is_best_threshold(threshold, forecasts, dry_pairs)
 
   spec next = count_up_to(forecasts, threshold)
   curve.counted_come_first(forecasts, threshold)
   curve.counted_come_first(forecasts, threshold - 1)
   prove every other: Amount {
     if 0 <= other < threshold {
-      miscount(threshold, forecasts, dry_days) < miscount(other, forecasts, dry_days)
+      miscount(threshold, forecasts, dry_pairs) < miscount(other, forecasts, dry_pairs)
     }
   } by {
     prove count_up_to(forecasts, other) <= count_up_to(forecasts, threshold - 1)
@@ -36,11 +36,11 @@ proof fn last_mostly_dry_is_best(forecasts: [Amount], dry_days: Int, threshold: 
 
   prove every other: Amount {
     if other >= threshold {
-      miscount(threshold, forecasts, dry_days) <= miscount(other, forecasts, dry_days)
+      miscount(threshold, forecasts, dry_pairs) <= miscount(other, forecasts, dry_pairs)
     }
   } by {
-    // With too few dry days, the next higher forecast would overshoot by at least as many.
-    if next < dry_days { curve.counted_come_first(forecasts, forecasts[next] - 1) }
+    // With too few dry forecasts, the next higher forecast would overshoot by at least as many.
+    if next < dry_pairs { curve.counted_come_first(forecasts, forecasts[next] - 1) }
   }
 }
 
@@ -66,7 +66,7 @@ proof fn cold_end_is_learned(knot: Knot, samples: [Sample]) {
     sorting_keeps_counts(samples, knot.forecast)
     sorting_keeps_counts(samples, freezing)
 
-    // There are at least as many frosts as cold nights, so the reading at their rank is a frost.
+    // There are at least as many frosts as cold forecasts, so the reading at their rank is a frost.
     prove samples.count(sample => sample.forecast <= knot.forecast)
       <= samples.count(sample => sample.reading <= freezing)
     curve.counted_come_first(forecasts, knot.forecast - 1)

@@ -1,5 +1,5 @@
 // Lemmas for the claims that the threshold's ceiling is the fifth highest date's forecast, and that
-// a curve of rain helped on a wet day.
+// a curve of rain helped on a wet pair.
 part of trial
 
 spec fn are_daily_highs(highs: Map<Date, Amount>, entries: [Entry]) -> Bool {
@@ -47,8 +47,8 @@ proof fn highs_rank_the_days(highs: Map<Date, Amount>, entries: [Entry], ranked:
   }
 }
 
-// On the other days, a curve and its threshold alone give the same.
-proof fn only_wet_days_beat_the_threshold(winner: Mapping?, samples: [Sample]) {
+// On the other pairs, a curve and its threshold alone give the same.
+proof fn only_wet_pairs_beat_the_threshold(winner: Mapping?, samples: [Sample]) {
   claim if winner is some(whole)
       and whole.dry_threshold is some(threshold)
       and beats(
@@ -60,6 +60,6 @@ proof fn only_wet_days_beat_the_threshold(winner: Mapping?, samples: [Sample]) {
   }
 
   if samples.size > 0 {
-    only_wet_days_beat_the_threshold(winner, samples[..samples.size - 1])
+    only_wet_pairs_beat_the_threshold(winner, samples[..samples.size - 1])
   }
 }
