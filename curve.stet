@@ -39,8 +39,11 @@ pub fn Curve.fit(forecasts: [Amount], readings: [Amount]) -> Curve {
   proved require forecasts.size == readings.size and forecasts.size > 0
   proved require forecasts.is_sorted() and readings.is_sorted()
 
-  claim every knot in result.knots { is_matched(knot, forecasts, readings) }
   claim is_fitted(result.knots, forecasts, readings)
+
+  // `is_fitted` says more, but it restates how the ranks are chosen, so it could share a slip with
+  // the code. This says that forecasts and readings are matched by rank, however those are chosen.
+  claim every knot in result.knots { is_matched(knot, forecasts, readings) }
 
   bands = forecasts.size.isqrt()
   band_size = forecasts.size / bands

@@ -4,7 +4,7 @@ must not panic
 
 part proofs/mapping
 
-import ./amounts { Amount, Quantity }
+import ./amounts { Amount }
 import ./curve { Curve, Knot, count_up_to, is_fitted, middle_of_equals, middle_rank }
 
 // One pair's raw forecast, and what the station read. A day may have several pairs, and a sample
@@ -62,55 +62,23 @@ pub fn Mapping.applied_threshold(self) -> Amount? {
   min(threshold, level - 1)
 }
 
-// Returns the whole correction, which has a curve.
-pub fn Mapping.fit(quantity: Quantity, samples: [Sample]) -> Mapping {
-  proved require samples.size >= if quantity is :temperature { curve.min_cold_end_pairs } else { 1 }
-  proved require if quantity is :rain {
-    every sample in samples { sample.could_be_rain() }
-  }
+// Returns the correction of temperatures, which is a curve with a knot for the coldest nights.
+pub fn Mapping.fit_temperature(samples: [Sample]) -> Mapping {
+  proved require samples.size >= curve.min_cold_end_pairs
 
   spec ranked_forecasts = samples.map(sample => sample.forecast).sorted()
   spec ranked_readings = samples.map(sample => sample.reading).sorted()
 
-  claim if quantity is :temperature {
-    result.curve is some(line)
-      and curve.is_fitted_with_cold_end(line.knots, ranked_forecasts, ranked_readings)
-  }
-
-  claim if quantity is :temperature {
-    result.starts_at_third_lowest(samples) and result.keeps_frosts(samples)
-  }
-
-  claim if quantity is :rain {
-    is_fitted_to_wet_pairs(result, ranked_forecasts, ranked_readings)
-  }
-
-  claim not result.is_threshold_only()
-  claim (result.dry_threshold is not none) == (quantity is :rain)
-  claim if result.dry_threshold is some(threshold) {
-    is_best_threshold(
-      threshold,
-      samples.map(sample => sample.forecast),
-      samples.count(sample => sample.reading == 0),
-    )
-  }
+  claim result.dry_threshold is none
+  claim result.curve is some(line)
+    and curve.is_fitted_with_cold_end(line.knots, ranked_forecasts, ranked_readings)
+  claim result.starts_at_third_lowest(samples) and result.keeps_frosts(samples)
 
   forecasts = samples.map(sample => sample.forecast).sorted()
   readings = samples.map(sample => sample.reading).sorted()
-  proof order_does_not_move_threshold(
-    forecasts,
-    samples.map(sample => sample.forecast),
-    readings.count(reading => reading == 0),
-  )
-  prove readings.count(reading => reading == 0) == samples.count(sample => sample.reading == 0)
-  match quantity {
-    :temperature => {
-      line = Curve.fit_with_cold_end(forecasts, readings)
-      proof cold_end_is_learned(line.knots[0], samples)
-      Mapping { dry_threshold: none, curve: line }
-    }
-    :rain => fit_rain(forecasts, readings)
-  }
+  line = Curve.fit_with_cold_end(forecasts, readings)
+  proof cold_end_is_learned(line.knots[0], samples)
+  Mapping { dry_threshold: none, curve: line }
 }
 
 // Says that the curve's lowest knot is at the third lowest of these forecasts.
@@ -136,33 +104,55 @@ spec fn is_third_lowest(forecast: Int, samples: [Sample]) -> Bool {
     and samples.count(sample => sample.forecast <= forecast) >= 3
 }
 
-// The curve rises from zero at the threshold. Its other knots come from the wet pairs alone, since
-// the dry ones are often the majority and would use up most of them.
-fn fit_rain(forecasts: [Amount], readings: [Amount]) -> Mapping {
-  proved require forecasts.size == readings.size and forecasts.is_sorted() and readings.is_sorted()
-  proved require forecasts.all(forecast => forecast >= 0) and readings.all(reading => reading >= 0)
+// Returns the whole correction of rain, which is a dry threshold and a curve above it.
+pub fn Mapping.fit_rain(samples: [Sample]) -> Mapping {
+  proved require every sample in samples { sample.could_be_rain() }
+
+  spec ranked_forecasts = samples.map(sample => sample.forecast).sorted()
+  spec ranked_readings = samples.map(sample => sample.reading).sorted()
 
   claim result.dry_threshold is some(learned)
-    and is_best_threshold(learned, forecasts, readings.count(reading => reading == 0))
-  claim is_fitted_to_wet_pairs(result, forecasts, readings)
+    and is_best_threshold(
+      learned,
+      samples.map(sample => sample.forecast),
+      samples.count(sample => sample.reading == 0),
+    )
+  claim result.dry_threshold is some(learned)
+    and result.curve is some(line)
+    and is_fitted_to_wet_pairs(line, learned, ranked_forecasts, ranked_readings)
 
-  threshold = highest_dry_forecast(forecasts, readings.count(reading => reading == 0))
+  forecasts = samples.map(sample => sample.forecast).sorted()
+  readings = samples.map(sample => sample.reading).sorted()
+  dry_pairs = readings.count(reading => reading == 0)
+  prove dry_pairs == samples.count(sample => sample.reading == 0)
+  threshold = highest_dry_forecast(forecasts, dry_pairs)
+  proof order_does_not_move_threshold(forecasts, samples.map(sample => sample.forecast), dry_pairs)
+  Mapping { dry_threshold: threshold, curve: fit_wet_curve(threshold, forecasts, readings) }
+}
+
+// The curve rises from zero at the threshold. Its other knots come from the wet pairs alone, since
+// the dry ones are often the majority and would use up most of them.
+fn fit_wet_curve(threshold: Amount, forecasts: [Amount], readings: [Amount]) -> Curve {
+  proved require forecasts.size == readings.size and forecasts.is_sorted() and readings.is_sorted()
+  proved require readings.all(reading => reading >= 0)
+
+  claim result.knots[0] == Knot { forecast: threshold, reading: 0 }
+  claim is_fitted_to_wet_pairs(result, threshold, forecasts, readings)
+
   dry = Knot { forecast: threshold, reading: 0 }
   first_wet = forecasts.partition_point(forecast => forecast <= threshold)
   proof curve.counted_come_first(forecasts, threshold)
-  wet_curve = if first_wet == forecasts.size {
-    Curve.through(dry)
-  } else {
-    Curve.fit(forecasts[first_wet..], readings[first_wet..]).starting_at(dry)
-  }
-
-  Mapping { dry_threshold: threshold, curve: wet_curve }
+  if first_wet == forecasts.size { return Curve.through(dry) }
+  Curve.fit(forecasts[first_wet..], readings[first_wet..]).starting_at(dry)
 }
 
 // Says that after its knot at the threshold, the curve is fitted to all of the ranks above that.
-spec fn is_fitted_to_wet_pairs(mapping: Mapping, forecasts: [Amount], readings: [Amount]) -> Bool {
-  threshold = mapping.dry_threshold else return false
-  line = mapping.curve else return false
+spec fn is_fitted_to_wet_pairs(
+  line: Curve,
+  threshold: Amount,
+  forecasts: [Amount],
+  readings: [Amount],
+) -> Bool {
   dry = count_up_to(forecasts, threshold)
   dry <= readings.size and is_fitted(line.knots[1..], forecasts[dry..], readings[dry..])
 }

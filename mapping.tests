@@ -1,24 +1,23 @@
-fn fit(quantity: Quantity, forecasts: [Amount], readings: [Amount]) -> Mapping {
-  require forecasts.size == readings.size
-  require forecasts.size >= if quantity is :temperature { curve.min_cold_end_pairs } else { 1 }
-  require quantity is :temperature or (forecasts + readings).all(amount => amount >= 0)
+fn rain(forecasts: [Amount], readings: [Amount]) -> Mapping {
+  require forecasts.size == readings.size and (forecasts + readings).all(amount => amount >= 0)
 
   samples = List.filled_by(forecasts.size, at => {
     Sample { forecast: forecasts[at], reading: readings[at] }
   })
 
-  Mapping.fit(quantity, samples)
+  Mapping.fit_rain(samples)
 }
 
 test "a temperature has no dry threshold, and may be below zero" {
   forecasts = List.filled_by(18, at => Amount(3000 - at % 3 * 1000))
-  mapping = fit(:temperature, forecasts, forecasts.map(forecast => Amount(forecast - 3000)))
+  samples = forecasts.map(forecast => Sample { forecast, reading: forecast - 3000 })
+  mapping = Mapping.fit_temperature(samples)
   expect mapping.dry_threshold is none
   expect mapping.at(500) == -2500
 }
 
 test "drizzle that never arrived sets the threshold" {
-  mapping = fit(:rain, [0, 200, 400, 800, 3000, 9000], [0, 0, 0, 0, 2000, 8000])
+  mapping = rain([0, 200, 400, 800, 3000, 9000], [0, 0, 0, 0, 2000, 8000])
   expect mapping.dry_threshold == 800
   expect mapping.at(each(0, 1, 799, 800)) == 0
   expect mapping.at(4900) == 4000
@@ -27,27 +26,27 @@ test "drizzle that never arrived sets the threshold" {
 
 test "equal forecasts are dry if most of their readings were" {
   forecasts: List<Amount> = [100, 500, 500, 500, 4000]
-  expect fit(:rain, forecasts, [0, 0, 0, 700, 4000]).dry_threshold == 500
-  expect fit(:rain, forecasts, [0, 0, 600, 700, 4000]).dry_threshold == 100
+  expect rain(forecasts, [0, 0, 0, 700, 4000]).dry_threshold == 500
+  expect rain(forecasts, [0, 0, 600, 700, 4000]).dry_threshold == 100
 }
 
 test "equal forecasts stay wet if just half of their readings were dry" {
-  expect fit(:rain, [100, 500, 500, 4000], [0, 0, 700, 4000]).dry_threshold == 100
+  expect rain([100, 500, 500, 4000], [0, 0, 700, 4000]).dry_threshold == 100
 }
 
 test "a trace of rain isn't a dry reading" {
-  expect fit(:rain, [100, 200, 300], [0, 1, 1]).dry_threshold == 100
+  expect rain([100, 200, 300], [0, 1, 1]).dry_threshold == 100
 }
 
 test "a yard that's wetter than the forecast gets no rain from a dry forecast" {
-  mapping = fit(:rain, [0, 0, 0, 1000], [each(0, 500), 1000, 2000, 3000])
+  mapping = rain([0, 0, 0, 1000], [each(0, 500), 1000, 2000, 3000])
   expect mapping.dry_threshold == 0
   expect mapping.at(0) == 0
   expect mapping.at(1000) == 3000
 }
 
 test "a season that never had rain still passes on a storm" {
-  mapping = fit(:rain, [0, 300, 600], [0, 0, 0])
+  mapping = rain([0, 300, 600], [0, 0, 0])
   expect mapping.dry_threshold == 600
   expect mapping.at(30_000) == 29_400
 }
@@ -55,10 +54,8 @@ test "a season that never had rain still passes on a storm" {
 type Drizzle = Int where 0 <= it <= 5  // With so few values, many pairs are equal.
 
 test "no threshold matches the number of dry readings better" (pairs: List<(Drizzle, Drizzle)>) {
-  if pairs.is_empty() { return }
-
   samples = pairs.map(((forecast, reading)) => Sample { forecast, reading })
-  learned = Mapping.fit(:rain, samples).dry_threshold else panic("rain has a threshold")
+  learned = Mapping.fit_rain(samples).dry_threshold else panic("rain has a threshold")
   dry_pairs = samples.count(sample => sample.reading == 0)
   miss = (samples.count(sample => sample.forecast <= learned) - dry_pairs).abs()
   for other in 0..=5 {
@@ -72,13 +69,13 @@ test "the threshold alone dries what's at or below it, and keeps the rest" {
 }
 
 test "a storm keeps its amount, and a lower forecast is corrected" {
-  halving = fit(:rain, [0, 10_000], [0, 5000]).with_storm_level(8000)
+  halving = rain([0, 10_000], [0, 5000]).with_storm_level(8000)
   expect [0, 4000, 7999, 8000, 900_000].map(forecast => halving.at(forecast))
     == [0, 2000, 3999, 8000, 900_000]
 }
 
 test "a forecast below the storm level is never corrected to more than the level" {
-  doubling = fit(:rain, [0, 10_000], [0, 20_000]).with_storm_level(8000)
+  doubling = rain([0, 10_000], [0, 20_000]).with_storm_level(8000)
   expect [3999, 4000, 4001, 7999, 8000, 8001].map(forecast => doubling.at(forecast))
     == [7998, 8000, 8000, 8000, 8000, 8001]
 }

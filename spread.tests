@@ -7,7 +7,7 @@ fn six_of_each(amounts: [Amount]) -> List<Amount> { amounts.flat_map(it => List.
 test "a miss is measured from the corrected forecast, or from the raw one if none won" {
   // A curve of temperatures needs 16 samples. This one corrects 5000 to the middle reading, 2000.
   samples = six_of_each([4000, -3000, 2000]).map(reading => Sample { forecast: 5000, reading })
-  expect Spread.learn(Mapping.fit(:temperature, samples), samples).misses
+  expect Spread.learn(Mapping.fit_temperature(samples), samples).misses
     == six_of_each([-5000, 0, 2000])
   expect Spread.learn(none, samples).misses == six_of_each([-8000, -3000, -1000])
 }

@@ -108,7 +108,7 @@ pub fn Trial.run(quantity: Quantity, entries: [Entry], storm_level: StormLevel? 
 
   // Drizzle never stays where removing it would have beaten the raw forecast.
   claim if has_enough and quantity is :rain and result.winner is none {
-    Mapping.fit(quantity, outside.map(entry => entry.sample)).dry_threshold is some(learned)
+    Mapping.fit_rain(outside.map(entry => entry.sample)).dry_threshold is some(learned)
       and not beats_raw(
         Mapping.threshold_only(min(learned, threshold_ceiling(outside)))
           .with_storm_level(storm_level),
@@ -187,22 +187,35 @@ fn candidates(quantity: Quantity, learning: [Entry], storm_level: StormLevel?) -
     every entry in learning { entry.sample.could_be_rain() }
   }
 
-  spec fitted =
-    Mapping.fit(quantity, learning.map(entry => entry.sample)).with_storm_level(storm_level)
+  claim if quantity is :temperature {
+    identical(result, [
+      Mapping.fit_temperature(learning.map(entry => entry.sample)).with_storm_level(storm_level),
+    ])
+  }
 
-  claim if quantity is :temperature { identical(result, [fitted]) }
-  claim if fitted.dry_threshold is some(threshold) {
-    if days_reaching(learning, threshold + 1) >= 5 {
+  claim if quantity is :rain { identical(result, rain_candidates(learning, storm_level)) }
+
+  if quantity is :rain { return rain_candidates(learning, storm_level) }
+  [Mapping.fit_temperature(learning.map(entry => entry.sample)).with_storm_level(storm_level)]
+}
+
+fn rain_candidates(learning: [Entry], storm_level: StormLevel?) -> List<Mapping> {
+  proved require count_days(learning) >= min_rainy_days
+  proved require every entry in learning { entry.sample.could_be_rain() }
+
+  spec fitted = Mapping.fit_rain(learning.map(entry => entry.sample)).with_storm_level(storm_level)
+
+  claim fitted.dry_threshold is some(threshold)
+    and if days_reaching(learning, threshold + 1) >= 5 {
       identical(result, [fitted, Mapping.threshold_only(threshold).with_storm_level(storm_level)])
     } else {
       identical(result, [
         Mapping.threshold_only(threshold_ceiling(learning)).with_storm_level(storm_level),
       ])
     }
-  }
 
-  whole = Mapping.fit(quantity, learning.map(entry => entry.sample)).with_storm_level(storm_level)
-  learned = whole.dry_threshold else return [whole]
+  whole = Mapping.fit_rain(learning.map(entry => entry.sample)).with_storm_level(storm_level)
+  learned = whole.dry_threshold else panic("rain always has a threshold")
   ceiling = threshold_ceiling(learning)
   alone = Mapping.threshold_only(min(learned, ceiling)).with_storm_level(storm_level)
   if learned < ceiling { [whole, alone] } else { [alone] }
