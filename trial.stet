@@ -3,7 +3,7 @@
 
 must not panic
 
-part proofs/trial
+part trial/candidates, trial/scores, trial/ranges, proofs/trial
 
 import time { Date, YearMonth }
 import ./amounts { Amount, Quantity }
@@ -14,21 +14,10 @@ import ./spread { Spread, middle_of }
 
 // Learning and testing each need this many days, which is most of a month. With fewer, a few days
 // of odd weather would decide the season.
-pub const min_days = 20
-
-// A dry threshold needs this many dates at or above it, and a curve of rain this many above that.
-// With fewer, one storm that missed the garden could hide the next.
-const min_rainy_days = 5
-
-// Ranges are tested at this risk, and at least this percentage of them have to hold.
-const tested_risk = 10
-const min_percent_held = 60
+const min_days = 20
 
 // A day may have several entries, such as one for each hour.
 pub data Entry { date: Date, sample: Sample }
-
-// The sums of the absolute errors of the withheld samples, in thousandths, and how many there were.
-pub data Errors { raw: i128, corrected: i128, samples: Size }
 
 // The fields are read-only, so that `Trial.run` is the only source of a winner or a spread.
 pub type Trial {
@@ -140,7 +129,7 @@ pub fn Trial.run(quantity: Quantity, entries: [Entry], storm_level: StormLevel? 
   // The winner isn't fitted again to the whole history, since that mapping would be untested.
   samples = withheld.map(entry => entry.sample)
   prove identical(samples, tested)
-  (winner, errors) = try_in_turn(candidates(quantity, learning, storm_level), samples)
+  (winner, errors) = pick_winner(candidates(quantity, learning, storm_level), samples)
   proof only_wet_pairs_beat_the_threshold(winner, samples)
   if quantity is :rain { return Trial { ..untested, errors, winner } }
 
@@ -157,169 +146,4 @@ pub fn Trial.run(quantity: Quantity, entries: [Entry], storm_level: StormLevel? 
   }
 }
 
-// Says that a trial counted the ranges that held, and kept the spread just if 60% of them did.
-spec fn is_range_test(trial: Trial, learned: Spread, samples: [Sample]) -> Bool {
-  held = samples.count(sample => holds(learned, trial.winner, sample))
-  trial.ranges_tested == samples.size
-    and trial.ranges_held == held
-    and identical(trial.spread, if held * 5 >= samples.size * 3 { some(learned) } else { none })
-}
-
-spec fn holds(learned: Spread, winner: Mapping?, sample: Sample) -> Bool {
-  (low, high) = learned.range(middle_of(winner, sample.forecast), 10)
-  not (sample.reading < low or sample.reading > high)
-}
-
-// Counts the samples whose reading is within the range of their forecast.
-fn count_held(learned: Spread, winner: Mapping?, samples: [Sample]) -> Size {
-  claim result == samples.count(sample => holds(learned, winner, sample))
-
-  samples.count(sample => {
-    (low, high) = learned.range(middle_of(winner, sample.forecast), tested_risk)
-    low <= sample.reading <= high
-  })
-}
-
-// Returns the mappings to try, in order. For rain, the last is the threshold alone.
-fn candidates(quantity: Quantity, learning: [Entry], storm_level: StormLevel?) -> List<Mapping> {
-  proved require count_days(learning) >= min_days
-  proved require if quantity is :rain {
-    every entry in learning { entry.sample.could_be_rain() }
-  }
-
-  claim if quantity is :temperature {
-    identical(result, [
-      Mapping.fit_temperature(learning.map(entry => entry.sample)).with_storm_level(storm_level),
-    ])
-  }
-
-  claim if quantity is :rain { identical(result, rain_candidates(learning, storm_level)) }
-
-  if quantity is :rain { return rain_candidates(learning, storm_level) }
-  [Mapping.fit_temperature(learning.map(entry => entry.sample)).with_storm_level(storm_level)]
-}
-
-fn rain_candidates(learning: [Entry], storm_level: StormLevel?) -> List<Mapping> {
-  proved require count_days(learning) >= min_rainy_days
-  proved require every entry in learning { entry.sample.could_be_rain() }
-
-  spec fitted = Mapping.fit_rain(learning.map(entry => entry.sample)).with_storm_level(storm_level)
-
-  claim fitted.dry_threshold is some(threshold)
-    and if days_reaching(learning, threshold + 1) >= 5 {
-      identical(result, [fitted, Mapping.threshold_only(threshold).with_storm_level(storm_level)])
-    } else {
-      identical(result, [
-        Mapping.threshold_only(threshold_ceiling(learning)).with_storm_level(storm_level),
-      ])
-    }
-
-  whole = Mapping.fit_rain(learning.map(entry => entry.sample)).with_storm_level(storm_level)
-  learned = whole.dry_threshold else panic("rain always has a threshold")
-  ceiling = threshold_ceiling(learning)
-  alone = Mapping.threshold_only(min(learned, ceiling)).with_storm_level(storm_level)
-  if learned < ceiling { [whole, alone] } else { [alone] }
-}
-
-// Returns the fifth highest forecast. Each date counts once, at the highest of its own.
-fn threshold_ceiling(entries: [Entry]) -> Amount {
-  proved require count_days(entries) >= min_rainy_days
-
-  claim every amount: Int { (days_reaching(entries, amount) >= 5) == (amount <= result) }
-  claim any entry in entries { entry.sample.forecast == result }
-
-  var highs = Map<Date, Amount>()
-  for at, entry in entries {
-    invariant are_daily_highs(highs, entries[..at])
-
-    edit high = highs.get_or_insert(entry.date, entry.sample.forecast)
-    high = max(high, entry.sample.forecast)
-  }
-
-  ranked = highs.values().sorted()
-  proof highs_rank_the_days(highs, entries, ranked)
-  ranked[ranked.size - min_rainy_days]
-}
-
 fn count_days(entries: [Entry]) -> Size { Set.of(entries.map(entry => entry.date)).size }
-
-// Counts the dates that have a forecast of at least this amount.
-spec fn days_reaching(entries: [Entry], amount: Int) -> Int {
-  SpecSet.of(entries.filter(entry => entry.sample.forecast >= amount).map(entry => entry.date))
-    .size()
-}
-
-pub spec fn beats_raw(candidate: Mapping, samples: [Sample]) -> Bool {
-  corrected_error(candidate, samples) < raw_error(samples)
-}
-
-spec fn beats(candidate: Mapping, rival: Mapping, samples: [Sample]) -> Bool {
-  corrected_error(candidate, samples) < corrected_error(rival, samples)
-}
-
-spec fn is_improved(candidate: Mapping, sample: Sample) -> Bool {
-  (candidate.at(sample.forecast) - sample.reading).abs() < (sample.forecast - sample.reading).abs()
-}
-
-spec fn raw_error(samples: [Sample]) -> Int {
-  samples.sum(sample => (sample.forecast - sample.reading).abs())
-}
-
-spec fn corrected_error(candidate: Mapping, samples: [Sample]) -> Int {
-  samples.sum(sample => (candidate.at(sample.forecast) - sample.reading).abs())
-}
-
-// Returns the first mapping that beats both the raw forecast and those after it, with its errors.
-// If none does, the errors are the last one's.
-//
-// Beating the raw forecast isn't enough, since a curve of rain could do that by its threshold.
-fn try_in_turn(mappings: [Mapping], samples: [Sample]) -> (Mapping?, Errors) {
-  proved require mappings.size > 0
-
-  claim is_outcome(result.0, result.1, mappings, samples)
-  claim result.1.raw == raw_error(samples) and result.1.samples == samples.size
-
-  scores = mappings.map(candidate => measure(candidate, samples))
-  for at, errors in scores {
-    invariant every earlier in 0..at { not passes(mappings, earlier, samples) }
-
-    beats_the_rest = scores[at + 1..].all(later => errors.corrected < later.corrected)
-    prove passes(mappings, at, samples) == (errors.corrected < errors.raw and beats_the_rest)
-    if errors.corrected < errors.raw and beats_the_rest { return (mappings[at], errors) }
-  }
-
-  (none, scores[scores.size - 1])
-}
-
-// Says that the winner is the first mapping to pass its test, and that the corrected error is its
-// own, or the last mapping's if none did.
-spec fn is_outcome(
-  winner: Mapping?,
-  errors: Errors,
-  mappings: [Mapping],
-  samples: [Sample],
-) -> Bool {
-  first = range_list(0, mappings.size).find_where(at => passes(mappings, at, samples))
-  last_tried = mappings.get(first else mappings.size - 1) else return false
-  identical(winner, if first is none { none } else { some(last_tried) })
-    and errors.corrected == corrected_error(last_tried, samples)
-}
-
-spec fn passes(mappings: [Mapping], at: Int, samples: [Sample]) -> Bool {
-  mappings.get(at) is some(candidate)
-    and beats_raw(candidate, samples)
-    and every later in at + 1..mappings.size { beats(candidate, mappings[later], samples) }
-}
-
-fn measure(candidate: Mapping, samples: [Sample]) -> Errors {
-  claim result.raw == raw_error(samples) and result.samples == samples.size
-  claim result.corrected == corrected_error(candidate, samples)
-
-  var raw: i128 = 0, corrected: i128 = 0
-  for sample in samples {
-    raw += (sample.forecast - sample.reading).abs()
-    corrected += (candidate.at(sample.forecast) - sample.reading).abs()
-  }
-
-  Errors { raw, corrected, samples: samples.size }
-}

@@ -64,8 +64,8 @@ fn plain_highs(pairs: [Pair]) -> List<F64> {
   highs
 }
 
-// Returns the last correction that's tried.
-fn plain_last_tried(
+// Returns the correction whose error is reported, which is the winner if there is one.
+fn plain_reported_fit(
   quantity: Quantity,
   learning: [Pair],
   withheld: [Pair],
@@ -210,7 +210,7 @@ fn expect_agreement(quantity: Quantity, given: [Pair], drop: F64, storm_level: F
     if report.verdict is not :applied { expect results == probes.map(x => plain_raw(quantity, x)) }
     if report.verdict is :too_little_history { continue }
 
-    fit = plain_last_tried(quantity, learning, withheld, storm_level)
+    fit = plain_reported_fit(quantity, learning, withheld, storm_level)
     pairs = F64(withheld.size)
     raw = withheld.sum(it => (it.forecast - it.reading).abs()) / pairs
     corrected =
