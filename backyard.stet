@@ -8,8 +8,9 @@ import time { Date, YearMonth }
 import ./amounts { Quantity, Value, to_amount, to_float }
 import ./mapping { Sample, StormLevel }
 import ./seasons { Season }
+import ./split { Entry, Split }
 import ./spread { Risk, middle_of }
-import ./trial { Entry, Trial }
+import ./trial { Trial }
 
 // A past forecast, and what the station read on that day, in the same unit.
 pub data Pair { date: Date, forecast: F64, reading: F64 }
@@ -97,6 +98,14 @@ spec fn Correction.has_storm_level(self, storm_level: F64?) -> Bool {
 }
 
 fn to_storm_level(quantity: Quantity, storm_level: F64?) -> StormLevel? fails Problem {
+  claim if succeeds {
+    if storm_level is some(asked) {
+      result is some(rounded) and F64(rounded) == (asked * 1000.0).round()
+    } else {
+      result is none
+    }
+  }
+
   given = try storm_level
   if quantity is not :rain { fail :not_rain }
   if not (0.001 <= given <= 900.0) { fail :bad_storm_level }
@@ -124,8 +133,12 @@ fn run_trial(
 
   claim identical(
     result,
-    Trial.run(quantity, own.map(pair => to_entry(quantity, pair)), storm_level),
+    Trial.run(quantity, Split.of(own.map(pair => to_entry(quantity, pair))), storm_level),
   )
+
+  claim if result.winner is some(winner) {
+    (winner.dry_threshold is not none) == (quantity is :rain) and winner.storm_level == storm_level
+  }
 
   // A few days of odd weather never decide a season, however many pairs they have.
   claim result.withheld_days
@@ -139,7 +152,7 @@ fn run_trial(
   // Each pair that's kept was in the history, so it can be converted.
   prove every pair in in_season { is_valid(quantity, pair) }
   entries = in_season.map(pair => to_entry(quantity, pair))
-  tried = Trial.run(quantity, entries, storm_level)
+  tried = Trial.run(quantity, Split.of(entries), storm_level)
   proof same_dates_split_alike(own, entries, tried.withheld_months)
   tried
 }

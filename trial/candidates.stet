@@ -8,27 +8,23 @@ const min_rainy_days = 5
 // Returns the mappings to score, in order of preference. For rain, the last is the threshold alone.
 fn candidates(quantity: Quantity, learning: [Entry], storm_level: StormLevel?) -> List<Mapping> {
   proved require count_days(learning) >= min_days
-  proved require if quantity is :rain {
-    every entry in learning { entry.sample.could_be_rain() }
-  }
+  proved require if quantity is :rain { could_be_rain(learning) }
 
   claim if quantity is :temperature {
-    identical(result, [
-      Mapping.fit_temperature(learning.map(entry => entry.sample)).with_storm_level(storm_level),
-    ])
+    identical(result, [Mapping.fit_temperature(samples_of(learning)).with_storm_level(storm_level)])
   }
 
   claim if quantity is :rain { identical(result, rain_candidates(learning, storm_level)) }
 
   if quantity is :rain { return rain_candidates(learning, storm_level) }
-  [Mapping.fit_temperature(learning.map(entry => entry.sample)).with_storm_level(storm_level)]
+  [Mapping.fit_temperature(samples_of(learning)).with_storm_level(storm_level)]
 }
 
 fn rain_candidates(learning: [Entry], storm_level: StormLevel?) -> List<Mapping> {
   proved require count_days(learning) >= min_rainy_days
-  proved require every entry in learning { entry.sample.could_be_rain() }
+  proved require could_be_rain(learning)
 
-  spec fitted = Mapping.fit_rain(learning.map(entry => entry.sample)).with_storm_level(storm_level)
+  spec fitted = Mapping.fit_rain(samples_of(learning)).with_storm_level(storm_level)
 
   claim fitted.dry_threshold is some(threshold)
     and if days_reaching(learning, threshold + 1) >= 5 {
@@ -39,7 +35,7 @@ fn rain_candidates(learning: [Entry], storm_level: StormLevel?) -> List<Mapping>
       ])
     }
 
-  whole = Mapping.fit_rain(learning.map(entry => entry.sample)).with_storm_level(storm_level)
+  whole = Mapping.fit_rain(samples_of(learning)).with_storm_level(storm_level)
   learned = whole.dry_threshold else panic("rain always has a threshold")
   ceiling = threshold_ceiling(learning)
   alone = Mapping.threshold_only(min(learned, ceiling)).with_storm_level(storm_level)

@@ -12,7 +12,6 @@ fn pick_winner(mappings: [Mapping], samples: [Sample]) -> (Mapping?, Errors) {
   proved require mappings.size > 0
 
   claim is_outcome(result.0, result.1, mappings, samples)
-  claim result.1.raw == raw_error(samples) and result.1.samples == samples.size
 
   scores = mappings.map(candidate => measure(candidate, samples))
   for at, errors in scores {
@@ -26,7 +25,7 @@ fn pick_winner(mappings: [Mapping], samples: [Sample]) -> (Mapping?, Errors) {
   (none, scores[scores.size - 1])
 }
 
-// Says that the winner is the first mapping to pass its test, and that the corrected error is its
+// Says that the winner is the first mapping to pass its test, and that the errors are its
 // own, or the last mapping's if none did.
 spec fn is_outcome(
   winner: Mapping?,
@@ -38,6 +37,8 @@ spec fn is_outcome(
   reported = mappings.get(first else mappings.size - 1) else return false
   identical(winner, if first is none { none } else { some(reported) })
     and errors.corrected == corrected_error(reported, samples)
+    and errors.raw == raw_error(samples)
+    and errors.samples == samples.size
 }
 
 spec fn passes(mappings: [Mapping], at: Int, samples: [Sample]) -> Bool {
@@ -65,10 +66,6 @@ spec fn beats_raw(candidate: Mapping, samples: [Sample]) -> Bool {
 
 spec fn beats(candidate: Mapping, rival: Mapping, samples: [Sample]) -> Bool {
   corrected_error(candidate, samples) < corrected_error(rival, samples)
-}
-
-spec fn is_improved(candidate: Mapping, sample: Sample) -> Bool {
-  (candidate.at(sample.forecast) - sample.reading).abs() < (sample.forecast - sample.reading).abs()
 }
 
 spec fn raw_error(samples: [Sample]) -> Int {
