@@ -5,12 +5,9 @@ part of backyard
 export fn Correction.apply(self, dates: [Date], edit forecasts: [F64]) fails Problem {
   spec given = old forecasts
 
-  claim succeeds == (dates.size == given.size and given.all(it => @quantity.accepts_forecast(it)))
+  claim succeeds == @accepts(dates, given)
   claim (fails :sizes_differ) == (dates.size != given.size)
-  claim if fails :bad_forecast(at) {
-    given.find_where(it => not @quantity.accepts_forecast(it)) is some(first) and first == at
-  }
-
+  claim if fails :bad_forecast(at) { @is_first_refused(given, at) }
   claim never fails :bad_reading(_)
     | :not_temperature
     | :bad_level

@@ -35,7 +35,7 @@ export fn Correction.learn(
     }
   }
 
-  level = to_storm_level(quantity, storm_level)
+  rounded_storm_level = to_storm_level(quantity, storm_level)
   for at, pair in history {
     if not quantity.accepts_forecast(pair.forecast) { fail :bad_forecast(at) }
     if not quantity.accepts_reading(pair.reading) { fail :bad_reading(at) }
@@ -44,10 +44,10 @@ export fn Correction.learn(
   Correction {
     quantity,
     trials: [
-      run_trial(quantity, history, :dec_to_feb, level),
-      run_trial(quantity, history, :mar_to_may, level),
-      run_trial(quantity, history, :jun_to_aug, level),
-      run_trial(quantity, history, :sep_to_nov, level),
+      run_trial(quantity, history, :dec_to_feb, rounded_storm_level),
+      run_trial(quantity, history, :mar_to_may, rounded_storm_level),
+      run_trial(quantity, history, :jun_to_aug, rounded_storm_level),
+      run_trial(quantity, history, :sep_to_nov, rounded_storm_level),
     ],
   }
 }
@@ -57,7 +57,7 @@ spec fn Correction.has_storm_level(self, storm_level: F64?) -> Bool {
   every season: Season {
     if @trial(season).winner is some(winner) {
       if storm_level is some(given) {
-        winner.storm_level is some(level) and F64(level) == (given * 1000.0).round()
+        winner.storm_level is some(rounded) and F64(rounded) == (given * 1000.0).round()
       } else {
         winner.storm_level is none
       }

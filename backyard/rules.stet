@@ -93,14 +93,14 @@ pub proof fn the_threshold_alone_keeps_amounts(
   }
 }
 
-// `Correction.learn` claims `has_storm_level` of the level that it was given.
+// `Correction.learn` claims `has_storm_level` of the storm level that it was given.
 pub proof fn a_storm_keeps_its_amount(
   correction: Correction,
   date: Date,
   forecast: Value,
-  level: Value,
+  storm_level: Value,
 ) {
-  require correction.has_storm_level(level) and to_amount(forecast) >= to_amount(level)
+  require correction.has_storm_level(storm_level) and to_amount(forecast) >= to_amount(storm_level)
   require correction.report(Season.of(date)).verdict is :applied
 
   claim identical(correction.corrected(date, forecast), to_float(to_amount(forecast)))
@@ -112,28 +112,28 @@ pub proof fn a_storm_is_never_played_down(
   correction: Correction,
   date: Date,
   forecast: Value,
-  level: Value,
+  storm_level: Value,
 ) {
-  require correction.has_storm_level(level) and forecast >= level
+  require correction.has_storm_level(storm_level) and forecast >= storm_level
 
   claim correction.corrected(date, forecast) >= forecast - 0.000_500_001
 
-  amounts.to_amount_keeps_order(level, forecast)
+  amounts.to_amount_keeps_order(storm_level, forecast)
 }
 
-pub proof fn lighter_rain_is_corrected_up_to_the_level(
+pub proof fn lighter_rain_is_corrected_up_to_the_storm_level(
   correction: Correction,
   date: Date,
   forecast: Value,
-  level: Value,
+  storm_level: Value,
 ) {
-  require correction.has_storm_level(level) and to_amount(forecast) < to_amount(level)
+  require correction.has_storm_level(storm_level) and to_amount(forecast) < to_amount(storm_level)
   require forecast > 0.0
 
   claim if correction.trial(Season.of(date)).winner is some(winner) {
     identical(
       correction.corrected(date, forecast),
-      to_float(min(winner.ignoring_storms(to_amount(forecast)), to_amount(level))),
+      to_float(min(winner.ignoring_storms(to_amount(forecast)), to_amount(storm_level))),
     )
   }
 }
