@@ -68,6 +68,8 @@ type Correction struct {
 	handle *C.backyard_Correction
 }
 
+func (c *Correction) isLearned() bool { return c != nil && c.handle != nil }
+
 // Learn learns a correction for each season, and tests it on withheld months. The history may be
 // in any order. Leave out the days on which the station wasn't working.
 func Learn(quantity Quantity, history []Pair) (*Correction, error) {
@@ -77,11 +79,15 @@ func Learn(quantity Quantity, history []Pair) (*Correction, error) {
 // LearnWithStormLevel is like Learn, but a raw forecast at or above the level keeps its amount, to
 // the nearest thousandth, and a lower one is never corrected to more than the level. The quantity
 // has to be Rain, and the level from 0.001 to 900, in the same unit as the history.
-func LearnWithStormLevel(quantity Quantity, history []Pair, level float64) (*Correction, error) {
-	return learn(quantity, history, C.backyard_F64OrNone{is_some: true, value: C.double(level)})
+func LearnWithStormLevel(
+	quantity Quantity, history []Pair, stormLevel float64,
+) (*Correction, error) {
+	return learn(quantity, history, C.backyard_F64OrNone{is_some: true, value: C.double(stormLevel)})
 }
 
-func learn(quantity Quantity, history []Pair, level C.backyard_F64OrNone) (*Correction, error) {
+func learn(
+	quantity Quantity, history []Pair, stormLevel C.backyard_F64OrNone,
+) (*Correction, error) {
 	pairs := make([]C.backyard_Pair, len(history))
 	for i, pair := range history {
 		date, ok := toDate(pair.Date)
@@ -97,20 +103,18 @@ func learn(quantity Quantity, history []Pair, level C.backyard_F64OrNone) (*Corr
 
 	slice := C.backyard_PairSlice{data: unsafe.SliceData(pairs), size: C.size_t(len(pairs))}
 	var result C.backyard_CorrectionOrProblem
-	err := call(func() C.backyard_TryStatus {
-		return C.backyard_try_Correction_learn(
-			nil, C.backyard_Quantity(quantity), slice, level, &result)
+	err := call(func() outcome {
+		status := C.backyard_try_Correction_learn(
+			nil, C.backyard_Quantity(quantity), slice, stormLevel, &result)
+		return toOutcome(status, result.kind == C.backyard_CorrectionOrProblem_failed, &result.anon0)
 	})
 	if err != nil {
 		return nil, err
 	}
-	if result.kind != C.backyard_CorrectionOrProblem_ok {
-		return nil, toError((*C.backyard_Problem)(unsafe.Pointer(&result.anon0)))
-	}
 
 	// A handle may be moved, so the cleanup can free it through a copy. The cleanup is tied to the
 	// handle and not to the Correction, which a caller could copy.
-	handle := *(*C.backyard_Correction)(unsafe.Pointer(&result.anon0))
+	handle := *member[C.backyard_Correction](&result.anon0)
 	runtime.AddCleanup(&handle, func(last C.backyard_Correction) {
 		C.backyard_drop_Correction(&last)
 	}, handle)
@@ -120,31 +124,15 @@ func learn(quantity Quantity, history []Pair, level C.backyard_F64OrNone) (*Corr
 // Apply rewrites each raw forecast in place, for the date at the same index. If it returns an
 // error, no forecast has changed.
 func (c *Correction) Apply(dates []time.Time, forecasts []float64) error {
-	if c == nil || c.handle == nil {
-		return ErrNotLearned
-	}
-	defer runtime.KeepAlive(c.handle)
-
-	days, err := toDates(dates)
-	if err != nil {
-		return err
-	}
-
 	values := C.backyard_MutableF64Slice{
 		data: (*C.double)(unsafe.SliceData(forecasts)),
 		size: C.size_t(len(forecasts)),
 	}
 	var result C.backyard_NothingOrProblem
-	err = call(func() C.backyard_TryStatus {
-		return C.backyard_try_Correction_apply(nil, c.handle, days, values, &result)
+	return c.callWithDates(dates, func(days C.backyard_DateSlice) outcome {
+		status := C.backyard_try_Correction_apply(nil, c.handle, days, values, &result)
+		return toOutcome(status, result.kind == C.backyard_NothingOrProblem_failed, &result.anon0)
 	})
-	if err != nil {
-		return err
-	}
-	if result.kind != C.backyard_NothingOrProblem_ok {
-		return toError((*C.backyard_Problem)(unsafe.Pointer(&result.anon0)))
-	}
-	return nil
 }
 
 // Chance says how likely a reading at or below a level is.
@@ -158,29 +146,18 @@ type Chance struct {
 func (c *Correction) Chances(
 	dates []time.Time, forecasts []float64, level float64,
 ) ([]Chance, error) {
-	if c == nil || c.handle == nil {
-		return nil, ErrNotLearned
-	}
-	defer runtime.KeepAlive(c.handle)
-
-	days, err := toDates(dates)
-	if err != nil {
-		return nil, err
-	}
-
 	var result C.backyard_F64OrNoneListOrProblem
-	err = call(func() C.backyard_TryStatus {
-		return C.backyard_try_Correction_chances(
+	err := c.callWithDates(dates, func(days C.backyard_DateSlice) outcome {
+		status := C.backyard_try_Correction_chances(
 			nil, c.handle, days, toValues(forecasts), C.double(level), &result)
+		failed := result.kind == C.backyard_F64OrNoneListOrProblem_failed
+		return toOutcome(status, failed, &result.anon0)
 	})
 	if err != nil {
 		return nil, err
 	}
-	if result.kind != C.backyard_F64OrNoneListOrProblem_ok {
-		return nil, toError((*C.backyard_Problem)(unsafe.Pointer(&result.anon0)))
-	}
 
-	list := (*C.backyard_F64OrNoneList)(unsafe.Pointer(&result.anon0))
+	list := member[C.backyard_F64OrNoneList](&result.anon0)
 	defer C.backyard_drop_F64OrNoneList(list)
 	chances := make([]Chance, list.size)
 	for i, chance := range unsafe.Slice(list.data, list.size) {
@@ -199,29 +176,18 @@ type Range struct {
 // percentage of outcomes to leave out at each end, from 1 to 49. It changes no forecast. Ask before
 // Apply rewrites them.
 func (c *Correction) Ranges(dates []time.Time, forecasts []float64, risk int) ([]Range, error) {
-	if c == nil || c.handle == nil {
-		return nil, ErrNotLearned
-	}
-	defer runtime.KeepAlive(c.handle)
-
-	days, err := toDates(dates)
-	if err != nil {
-		return nil, err
-	}
-
 	var result C.backyard_LikelyRangeOrNoneListOrProblem
-	err = call(func() C.backyard_TryStatus {
-		return C.backyard_try_Correction_ranges(
+	err := c.callWithDates(dates, func(days C.backyard_DateSlice) outcome {
+		status := C.backyard_try_Correction_ranges(
 			nil, c.handle, days, toValues(forecasts), C.int64_t(risk), &result)
+		failed := result.kind == C.backyard_LikelyRangeOrNoneListOrProblem_failed
+		return toOutcome(status, failed, &result.anon0)
 	})
 	if err != nil {
 		return nil, err
 	}
-	if result.kind != C.backyard_LikelyRangeOrNoneListOrProblem_ok {
-		return nil, toError((*C.backyard_Problem)(unsafe.Pointer(&result.anon0)))
-	}
 
-	list := (*C.backyard_LikelyRangeOrNoneList)(unsafe.Pointer(&result.anon0))
+	list := member[C.backyard_LikelyRangeOrNoneList](&result.anon0)
 	defer C.backyard_drop_LikelyRangeOrNoneList(list)
 	ranges := make([]Range, list.size)
 	for i, ends := range unsafe.Slice(list.data, list.size) {
@@ -232,17 +198,61 @@ func (c *Correction) Ranges(dates []time.Time, forecasts []float64, risk int) ([
 	return ranges, nil
 }
 
-// call runs one call of the library, and returns an error if the library stopped it, as it does
-// for a Quantity that doesn't exist.
-func call(export func() C.backyard_TryStatus) error {
+// member returns a pointer to the member of a C union that's in use.
+//
+// A result or a Problem is a struct with a kind and an unnamed union. Go has no unions, so cgo
+// turns that into an array of bytes called anon0, which is as large as the largest member. Every
+// member starts at its first byte, so the cast is safe once the kind has said which one the library
+// wrote. The garbage collector can't see the pointers in those bytes, and needn't, since they all
+// lead to the library's own memory.
+func member[Member, Union any](union *Union) *Member { return (*Member)(unsafe.Pointer(union)) }
+
+// outcome is how one call of the library ended.
+type outcome struct {
+	status  C.backyard_TryStatus
+	problem *C.backyard_Problem // It's nil unless the library refused the call.
+}
+
+// toOutcome is for a call whose result holds either an answer or, if it failed, a Problem.
+func toOutcome[Union any](status C.backyard_TryStatus, failed bool, union *Union) outcome {
+	if status == C.backyard_RETURNED && failed {
+		return outcome{status: status, problem: member[C.backyard_Problem](union)}
+	}
+	return outcome{status: status}
+}
+
+// call runs one call of the library. It returns an error if the library refused it, or stopped it,
+// as it does for a Quantity that doesn't exist. Otherwise the call's result holds its answer.
+func call(export func() outcome) error {
 	// The reason for a stop is kept by the thread.
 	runtime.LockOSThread()
 	defer runtime.UnlockOSThread()
 
-	if export() != C.backyard_RETURNED {
+	ended := export()
+	if ended.status != C.backyard_RETURNED {
 		return errors.New("backyard: " + C.GoString(C.backyard_stopped()))
 	}
+	if ended.problem != nil {
+		return toError(ended.problem)
+	}
 	return nil
+}
+
+// callWithDates is like call, for a call about new forecasts. It first checks the correction, and
+// then the dates.
+func (c *Correction) callWithDates(
+	dates []time.Time, export func(C.backyard_DateSlice) outcome,
+) error {
+	if !c.isLearned() {
+		return ErrNotLearned
+	}
+	defer runtime.KeepAlive(c.handle)
+
+	days, err := toDates(dates)
+	if err != nil {
+		return err
+	}
+	return call(func() outcome { return export(days) })
 }
 
 func toValues(forecasts []float64) C.backyard_F64Slice {
@@ -272,12 +282,11 @@ func toDate(t time.Time) (date C.backyard_Date, ok bool) {
 }
 
 func toError(problem *C.backyard_Problem) error {
-	index := (*C.int64_t)(unsafe.Pointer(&problem.anon0))
 	switch problem.kind {
 	case C.backyard_Problem_bad_forecast:
-		return &ValueError{Field: "forecast", Index: int(*index)}
+		return &ValueError{Field: "forecast", Index: int(*member[C.int64_t](&problem.anon0))}
 	case C.backyard_Problem_bad_reading:
-		return &ValueError{Field: "reading", Index: int(*index)}
+		return &ValueError{Field: "reading", Index: int(*member[C.int64_t](&problem.anon0))}
 	case C.backyard_Problem_sizes_differ:
 		return ErrSizesDiffer
 	case C.backyard_Problem_not_temperature:
@@ -292,4 +301,11 @@ func toError(problem *C.backyard_Problem) error {
 		return ErrBadStormLevel
 	}
 	panic("backyard: the library has a Problem that this package doesn't know")
+}
+
+func valueOrZero(optional C.backyard_F64OrNone) float64 {
+	if !optional.is_some {
+		return 0
+	}
+	return float64(optional.value)
 }

@@ -90,7 +90,7 @@ type Report struct {
 
 // Reports returns a report for each season, in the order of their constants.
 func (c *Correction) Reports() ([]Report, error) {
-	if c == nil || c.handle == nil {
+	if !c.isLearned() {
 		return nil, ErrNotLearned
 	}
 	defer runtime.KeepAlive(c.handle)
@@ -98,8 +98,9 @@ func (c *Correction) Reports() ([]Report, error) {
 	var reports []Report
 	for season := DecToFeb; season <= SepToNov; season++ {
 		var result C.backyard_Report
-		err := call(func() C.backyard_TryStatus {
-			return C.backyard_try_Correction_report(nil, c.handle, C.backyard_Season(season), &result)
+		err := call(func() outcome {
+			status := C.backyard_try_Correction_report(nil, c.handle, C.backyard_Season(season), &result)
+			return outcome{status: status}
 		})
 		if err != nil {
 			return nil, err
@@ -129,11 +130,4 @@ func toReport(season Season, from *C.backyard_Report) Report {
 		RangesTested:   int(from.ranges_tested),
 		RangesHeld:     int(from.ranges_held),
 	}
-}
-
-func valueOrZero(optional C.backyard_F64OrNone) float64 {
-	if !optional.is_some {
-		return 0
-	}
-	return float64(optional.value)
 }
