@@ -32,7 +32,12 @@ pub fn Split.of(entries: [Entry]) -> Split {
   Split { withheld_months, learning, withheld }
 }
 
-pub fn samples_of(entries: [Entry]) -> List<Sample> { entries.map(entry => entry.sample) }
+pub fn samples_of(entries: [Entry]) -> List<Sample> {
+  // A trial's claims call this too, so they wouldn't notice a slip in it.
+  claim result.size == entries.size and every at, entry in entries { result[at] == entry.sample }
+
+  entries.map(entry => entry.sample)
+}
 
 pub fn count_days(entries: [Entry]) -> Size { Set.of(entries.map(entry => entry.date)).size }
 
