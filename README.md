@@ -1,13 +1,13 @@
 # Forecasts for One Backyard
-A library for Go programs that corrects regional forecasts from a home station's readings. Give it
-past forecasts paired with your readings. For each season it matches the two distributions, learns
-below which forecast a day stays dry, and tests the result on months that it withheld. It then
-rewrites new forecasts in place, in the seasons where it beat the raw forecast. For temperatures it
-also gives the chance of frost, and how cold or warm it may well get. Sensors, downloads and storage
-stay with your program.
+A regional forecast can be wrong about one garden in the same way year after year. It may always be
+too warm for a frosty hollow, or predict drizzle that never arrives. This library lets a Go program
+correct that. You give it past forecasts paired with your own station's readings, and it learns a
+correction for each season. It then rewrites new forecasts in place, but only in the seasons where
+the correction beat the raw forecast in a test. For temperatures it also gives the chance of frost,
+and how cold or warm it may well get. Sensors, downloads and storage stay with your program.
 
 ## Build and run
-You need Go 1.24 or later, and a C compiler for cgo.
+You need Stet, Go 1.24 or later, and a C compiler for cgo.
 
 ```sh
 stet release backyard.stet --lib c -o hosts/go/lib
@@ -29,11 +29,13 @@ The week ahead       low, °C       rain, mm    chance of frost    likely range
 ```
 
 ## Use it from your daemon
-In your own module, with the path to this project:
+Build the library as above. Then run this in your own module, with the path to this project:
 
 ```sh
 go mod edit -require backyard@v0.0.0 -replace backyard=../backyard/hosts/go
 ```
+
+This program learns a correction of overnight lows, asks about frost, and corrects two forecasts:
 
 ```go
 package main
@@ -82,34 +84,36 @@ func main() {
 }
 ```
 
-- Learn one correction for each series, such as lows, highs and `backyard.Rain`. Use °C or °F, and
-  millimeters or inches, but the same unit for forecasts and readings.
-- `Reports` gives each season's verdict, withheld months, errors and dry threshold. A season needs
-  about two months of history before it can be corrected.
-- Where a report has `ThresholdOnly`, that season's drizzle becomes zero and other rain keeps its
-  amount. That's tried when there are too few wet days to learn amounts from, or when the whole
-  correction fails to beat both the raw forecast and the threshold alone.
-- A few withheld days can't test every amount. A curve that wins on light rain is applied to heavy
-  rain too, and may be badly wrong there.
-- A curve of temperatures has a point at its season's third lowest learning forecast, so three cold
-  nights are enough to learn from. One or two may still be missed, and a few wrong readings can move
-  the cold end. From there to the next point it's a straight line, which can still miss a few milder
-  frosts.
-- All years weigh the same. If you move the sensor or get a new one, **drop the history from before
-  that,** or the old years will outvote the new.
-- Keep the **raw** forecasts for your history, and apply a correction to them only once.
-- A temperature has to be from -95 to 200, and rain at most 900, as a reading, a past forecast or a
-  new one. So codes for a missing value such as -99.9 and 999 are refused, and the error gives the
-  index. Corrected results have no such limit.
-- Your daemon must leave out any code that's inside those limits, such as 99.9, since it can't be
-  told from weather. Leave out the other days on which the station wasn't working too. A blocked
-  gauge looks like dry weather.
-- Look at the dry threshold after a season with little or no rain. It's never above the fifth
-  highest forecast of the dates that it was learned from, so five storms that all missed you can
-  still raise it enough to hide the next one. Where the whole correction is applied, fewer can
-  shrink the next one, as NOTES.md shows. Neither happens at or above a storm level.
-- There's nothing to save or close. Ten years of days take under a millisecond to learn, so learn
-  again at startup and whenever the history grows. Goroutines may share a correction.
+### What your daemon has to do
+1. Learn one correction for each series, such as lows, highs and `backyard.Rain`. Use °C or °F, and
+   millimeters or inches, but the same unit for forecasts and readings. A season needs about two
+   months of history before it can be corrected.
+2. Keep the **raw** forecasts for your history, and give each pair once.
+3. Leave out the days on which the station wasn't working, and any code for a missing value. If you
+   move the sensor or get a new one, drop the history from before that.
+4. Learn again at startup and whenever the history grows. Ten years of days take under a
+   millisecond. There's nothing to save or close, and goroutines may share a correction.
+5. Ask for chances and ranges before you call `Apply`, or ask about a raw copy. Call `Apply` only
+   once on each forecast.
+6. Look at `Reports`, which gives each season's verdict, the months and errors of its test, and for
+   rain the dry threshold. A forecast at or below that threshold becomes zero.
+
+A temperature has to be from -95 to 200. Rain has to be from 0 to 900, though its forecast may be as
+low as -1, which counts as zero. So NaN and codes such as -99.9 and 999 are refused. A date has to
+be in the years 0 to 9999, and can't be Go's zero time. One bad date or value refuses the whole
+call, and the `ValueError` gives its index. Corrected results may lie beyond these ranges.
+
+### Ask about frost
+- `Chances` gives the chance of a reading at or below a level, as a number from 0 to 1. For frost
+  the level is 0 in °C, or 32 in °F. One that's not from -95 to 200 gets `ErrBadLevel`.
+- `Ranges` says how cold and how warm it may well get. Its risk is the percentage to leave out at
+  each end. One that's not from 1 to 49 gets `ErrBadRisk`.
+- **Look at an answer's `Known` first.** It's false if the date's season has too little history, or
+  if its ranges failed their test. The numbers are then left at 0, which doesn't mean that the night
+  is safe. A report shows that test in `RangesPassed`, `RangesTested` and `RangesHeld`.
+
+Both questions refuse the same dates and forecasts as `Apply` does. A correction of rain refuses
+them with `ErrNotTemperature`.
 
 ### Leave heavy rain alone
 A history has few storms to learn from. To keep the big forecasts as they are, give a **storm
@@ -119,140 +123,139 @@ level** in your rain's unit, which is the same for all seasons:
 rain, err := backyard.LearnWithStormLevel(backyard.Rain, history, 20)
 ```
 
-- A raw forecast at or above the level keeps its amount, to the nearest thousandth. Both are rounded
-  to thousandths before they're compared. Where a season isn't corrected, the level changes nothing.
-- A lower forecast is corrected as usual, but **never to more than the level,** since it would then
-  come out above a higher one. If your yard gets twice its forecast, a level of 20 turns 8 into 16
-  and 15 into 20, and leaves 25 as it is.
-- Storms are still learned from. The withheld months are scored as you would now get them, so a
-  level can change a season's errors, its verdict and which correction wins.
-- A storm is never made dry. If the dry threshold would reach the level, the report gives one that's
-  a thousandth below the level.
-- The level has to be from 0.001 to 900. Any other gets `ErrBadStormLevel`, and a level for
-  temperatures gets `ErrNotRain`.
+A raw forecast at or above the level then keeps its amount, to the nearest thousandth. A lower one
+is corrected as usual, but never to more than the level, since it would then come out above a higher
+one. A level that's not from 0.001 to 900 gets `ErrBadStormLevel`, and a level for temperatures gets
+`ErrNotRain`.
 
-### Chances and ranges
-A forecast's **middle** is its corrected value, or the raw one if the correction was no better. Each
-pair that its season learned from has a **miss**, which is the reading minus that pair's middle. A
-new forecast's **outcomes** are its middle plus each of those misses.
+## How it works
+The library rounds values to thousandths of a unit, and treats each season by itself. The seasons
+are December to February, March to May, June to August and September to November.
 
-- `Chances` gives the share of the outcomes that are at or below a level, from 0 to 1. The level has
-  to be from -95 to 200. For frost it's 0 in °C, or 32 in °F.
-- `Ranges` leaves out a percentage of the outcomes at each end, and gives the lowest and the highest
-  that remain. That risk has to be from 1 to 49.
-- **Ask before `Apply` rewrites the forecasts,** or ask about a raw copy. Neither question changes
-  them, but a forecast that's already corrected would be corrected again, with no error.
-- **Look at `Known` first.** It's false if the date's season has too little history, or if fewer
-  than 60% of its withheld pairs were within their range at a risk of 10. The answer's numbers are
-  then left at 0, which doesn't mean that the night is safe. A report has `RangesPassed`,
-  `RangesTested` and `RangesHeld`, and a season that fails keeps its correction.
-- **A chance of 0 or 1 only means that no past miss was large enough.** It isn't a promise, least of
-  all after a short history.
-- **Withheld months aren't learned from,** so frosts that only came in one give no warning. A
-  forecast colder than any that was learned from is only an extrapolation, even if its chance is
-  known.
-- **A short history can't deliver a small risk.** After 20 learning days, about 5% of nights fall
-  below even the lowest outcome, and so below the range at a risk of 1.
-- A correction of rain refuses both questions with `ErrNotTemperature`. A bad level gets
-  `ErrBadLevel` and a bad risk `ErrBadRisk`. Dates and forecasts are refused as by `Apply`.
+**It splits the history.** Of a season's months that have any history, the 2nd, 6th, 10th and so on
+are *withheld* for the test. The rest have its *learning* dates and pairs. Each side needs 20 dates,
+or the verdict is "too little history". A date counts once toward that, however many pairs it has.
+
+**It fits a curve,** which matches forecasts to readings by rank. The n learning forecasts are
+sorted and cut into about √n bands. The middle one of each band gives a point, with the reading of
+the same rank, and equal forecasts share their middle rank. Temperatures also get a point at the
+third lowest forecast, unless a band has one there already. Between two points the curve is a
+straight line, rounded down. Past either end, a forecast is shifted by as much as at that end.
+
+**For rain it learns a dry threshold.** That makes as many learning forecasts dry as there were dry
+readings, or comes as near as any threshold of zero or more can. If several come as near, it's the
+lowest. The curve starts from zero there, and only the forecasts above it are cut into bands. So
+rain has two corrections to choose from:
+- The *whole correction* is the threshold with the curve. It's only tried if five learning dates
+  have a forecast above the threshold.
+- The *threshold alone* makes drizzle zero, and lets other rain keep its amount. If fewer than five
+  learning dates reach the threshold, it's lowered to the fifth highest date's highest forecast. A
+  report has `ThresholdOnly` where this one is applied.
+
+**It tests them.** To *beat* something is to have a smaller total absolute error on the withheld
+pairs, so a tie loses. A curve of temperatures is applied if it beats the raw forecast. Rain gets
+the whole correction if that beats both the raw forecast and the threshold alone. Otherwise it gets
+the threshold alone, if that beats the raw forecast. If nothing wins, the verdict is "no better".
+
+**A storm level is part of the test.** It changes nothing in how the corrections are fitted or which
+are tried, so storms are still learned from. But each is scored just as it would be applied, so a
+level can change the errors, the verdict and which correction wins. A storm is never made dry. If
+the dry threshold would reach the level, the one that's reported is a thousandth below it.
+
+**Chances and ranges come from past misses.** A forecast's *middle* is its corrected value, or the
+raw one if the correction was no better. Each learning pair has a *miss*, which is its reading minus
+its middle. A new forecast's *outcomes* are its middle plus each of those misses. Its chance is the
+share of them that are at or below the level. Its range runs from the lowest to the highest that
+remain once the risk's percentage of them, rounded down, is left out at each end. A season only
+gives these answers if at least 60% of its withheld pairs are within their range at a risk of 10.
+One that fails keeps its correction.
+
+## Limits
+The library can't tell when its input is wrong in these ways, and gives no error:
+- **A history that's given twice can change the answers,** though its report has the same numbers of
+  days. Every pair counts, so two cold nights become four, and a forecast of 3 may become -2 in
+  place of 2. In the same way, a date with many pairs weighs more than the others.
+- **A forecast that's already corrected is taken for a raw one.** `Apply`, `Chances` and `Ranges`
+  all correct it again.
+- Bad readings are learned as weather. That goes for a code such as 99.9, which is within the
+  accepted range, for a blocked gauge, which looks like dry weather, and for the wrong unit.
+- All years weigh the same, so the years before a sensor moved will outvote the new ones.
+
+A test on a few months can only show so much:
+- A correction that won may not help with future weather. It needs no margin, so a narrow win may be
+  luck. The method hasn't been tried on a real station's records.
+- A season wins or passes as a whole, so it can still be badly wrong about its rare frosts or
+  storms.
+- Seasons aren't blended. An answer can jump on the first day of one, and a frost that's unusual for
+  its season may be corrected too little.
+- A month is withheld however few days it has, so a short 2nd month can leave a season uncorrected
+  until its 6th.
+
+Frost can still take you by surprise:
+- Three cold nights are enough to learn from, but one or two may be missed, and a few wrong readings
+  can move the curve's cold end. The straight line from there to the next point can miss a few
+  milder frosts.
+- Withheld months aren't learned from, so frosts that only came in one give no warning. A forecast
+  colder than any that was learned from is only an extrapolation, even if its chance is known.
+- **Frost needn't come as often as its chance says.** A chance of 0 or 1 only means that no past
+  miss was large enough. It isn't a promise, least of all after a short history.
+- A short history can't deliver a small risk. After 20 learning days, about 5% of nights fall below
+  even the lowest outcome, and so below the range at a risk of 1.
+
+So can heavy rain, if it's below your storm level or you have none:
+- A few withheld days can't test every amount. A curve that wins on light rain is applied to heavy
+  rain too, and may be badly wrong there.
+- **Five storms that all missed you can raise the dry threshold enough to hide the next one,** so
+  look at it after a season with little or no rain.
+- Fewer can shrink the next one through the curve. Take a June with six dates above the threshold,
+  two of them missed forecasts of 25 mm, and a July of dry drizzle with one day of light rain. If
+  the curve helps on that day, it wins, and 25 becomes 2.
+
+A storm level has a cost too, in a yard that's wetter than its forecast. If yours gets twice as
+much, a level of 20 turns 8 into 16, but 15 into only 20, and it leaves 25 as it is.
 
 ## What's proved
-These rules are proved for every input to the Stet library. The Go package that calls it is only
-tested. The library rounds values to thousandths of a unit before it learns from them or corrects
-them, and the amounts, counts and errors here are of those rounded values.
-
-Of your forecasts:
-- A season is corrected exactly when it has at least 20 days to learn from and 20 withheld, and a
-  correction that's tried beats the raw forecast. That means a smaller total absolute error on the
-  withheld pairs. In other seasons forecasts are left as they were, except that negative rain
-  becomes zero.
-- A date counts once toward those 20 days. In learning and in the errors every pair counts, so a
-  date with many pairs weighs more.
-- The whole correction, which changes amounts by a curve, is tried first. For rain that takes five
-  learning dates with a forecast above the learned dry threshold, and it's applied exactly when it
-  beats both the raw forecast and the threshold alone. A tie loses. If it isn't tried or it loses,
-  rain's threshold is tried alone, against the raw forecast.
-- No amount of rain above the threshold is changed unless the correction brought at least one
-  withheld forecast above the threshold nearer to its reading.
-- The correction that's applied is the one that was tested, and it was fitted without the withheld
-  months.
+The Stet library is proved to learn, test and answer as "How it works" says, for every input. So are
+these rules, in which amounts and errors are those of the rounded values:
+- The correction that's applied is the one that won its test, and it was fitted without the withheld
+  months. In other seasons forecasts are left as they were, except that negative rain becomes zero.
 - For the same date, a higher forecast never gives a lower result.
 - If every learning pair up to the third lowest forecast had a frost, then a curve that's applied
   never puts a forecast that low above freezing.
-- Rain is never negative, and a rain forecast from -1 to 0 always becomes zero. Where rain is
-  corrected, a forecast at or below the reported dry threshold becomes exactly zero.
-- Where a report says that only the threshold is applied, a forecast above it keeps its amount.
-
-Of a storm level:
-- A forecast at or above it is never lowered by more than rounding, in any season. Where the season
-  is corrected, it keeps its amount, to the nearest thousandth.
-- In a corrected season, a forecast below the level gets the correction that won, but never comes
-  out above the level.
-- With no level, no forecast is treated as a storm, and no result is held down.
-- The level changes nothing in how the corrections are fitted, or the order that they're tried in.
-  Each is tested with the level, just as it would be applied. So a level can change which one wins,
-  or whether any does, and with that what lighter rain becomes.
-
-Of chances and ranges:
-- You get an answer for each date, in order, and it's known exactly when its season's report says
-  that it passed.
-- A season of temperatures passes exactly when it has enough days for a test, and at least 60% of
-  its withheld pairs are within their range at a risk of 10. Rain never passes. A report says how
-  many pairs were tested and how many were within range, or 0 and 0 if there was no such test.
-- The misses are those of the learning pairs, one for each, and none is from a withheld month. A
-  middle is the corrected forecast, or the rounded raw one where no correction is applied.
-- A chance is the share of the outcomes at or below the level. It's 0 only if none is, and 1 only if
-  all are.
-- A range runs from the lowest to the highest outcome that remains once the risk's percentage of
-  them, rounded down to a whole number, is left out at each end.
+- Rain is never negative, and a forecast from -1 to 0 always becomes zero. Where rain is corrected,
+  a forecast at or below the reported dry threshold becomes exactly zero. That threshold is never
+  above the fifth highest forecast of the learning dates.
+- No amount of rain above the threshold is changed unless the correction brought at least one
+  withheld forecast above the threshold nearer to its reading.
+- A forecast at or above the storm level is never lowered by more than rounding. In a corrected
+  season it keeps its amount, and a lower one gets the correction that won, up to the level. With no
+  level, no result is held down.
+- Each date gets a chance or a range, in order, which is known exactly when its season's report says
+  that it passed. A chance is 0 only if no outcome is at or below the level, and 1 only if all are.
 - For the same date, a higher forecast never gives a higher chance or lowers either end of the
   range. A higher level never gives a lower chance, and a smaller risk never narrows the range.
-
-Of what's learned:
-- Each season learns from its own months, and withholds the 2nd, 6th, 10th and so on of those that
-  have any history. A past rain forecast below zero counts as zero.
-- The learned threshold makes as many of the learning forecasts dry as there were dry readings, or
-  comes as near to that as any threshold of zero or more can. If several come as near, it's the
-  lowest.
-- The dry threshold that's applied is the learned one or the fifth highest forecast of the learning
-  dates, whichever is lower. Each date counts once, at its highest. If that reaches the storm level,
-  it's a thousandth below the level instead.
-- The curve matches forecasts to readings by rank. The n learning forecasts are sorted and cut into
-  about √n bands, and the middle one of each gives a point, with the reading of the same rank. Equal
-  forecasts share their middle rank. For rain the curve starts from zero at the threshold, and only
-  the forecasts above that are cut into bands.
-- A curve of temperatures has one more point, its lowest, at the third lowest learning forecast,
-  unless a band has one there already. Every pair takes a place in that order, and the point's
-  reading is found by rank too.
-- Between two points the curve is a straight line, rounded down. Past either end, a forecast is
-  shifted by as much as at that end.
-- A report gives its season's verdict, numbers of days and dry threshold, whether the threshold is
-  applied alone, and its withheld months, oldest first.
-
-Of bad input:
-- The library refuses a call exactly when a value is NaN or outside the ranges in NOTES.md, when the
-  arrays' sizes differ, when temperatures are given a storm level, or when a correction of rain is
+- A report gives its season's verdict, numbers of days, withheld months and dry threshold, whether
+  that's applied alone, and how many ranges were tested and held.
+- A call is refused exactly when a value, a level or a risk is outside the ranges above, when the
+  numbers of dates and forecasts differ, when temperatures are given a storm level, or when rain is
   asked for chances or ranges. It then changes no forecast and says which it was, with the index of
   the first bad forecast or reading if that was the cause.
-- It never panics, though it can run out of memory.
+- The library never panics, though it can run out of memory.
 
-The proofs take Stet's standard library as correct. They don't show that a correction which won its
-test will help with future weather, or that frost will come as often as its chance says. A season
-wins or passes as a whole, so it can still be badly wrong about its rare frosts or storms.
-REVIEWS.md has examples.
+The proofs take Stet's standard library as correct.
 
 ## What's only tested
-- That the method works: it finds made-up frost hollows and drizzle in years that it never saw. In
-  such years its chances add up to about the number of frosts, and about 80% of nights are within
-  their range at a risk of 10. It hasn't been tried on a real station's records.
-- The division that turns a report's errors into means. The sums and the count are proved, and the
-  corrected sum is that of the correction that's applied, or if none is, of the last one tried.
-- That a history's order doesn't matter.
-- The Go package. It reads each date in its own location, checks the dates at run time, and converts
-  values, answers, errors and reports. Its tests include concurrent calls and a million days of
-  history.
+- The method works on made-up weather. It finds frost hollows and drizzle in years that it never
+  saw. In such years its chances add up to about the number of frosts, and about 80% of nights are
+  within their range at a risk of 10.
+- A report's errors are means. Their sums and their count are proved, but the division isn't.
+- A history's order doesn't matter.
+- The Go package reads each date in its own location, checks the dates, and converts values,
+  answers, errors and reports. None of it is proved. Its tests include concurrent calls and a
+  million days of history.
 
 The tests also compare the whole library with a slow, plain version, on short and gappy histories.
 To check everything, run `stet prove --thorough` and then `stet test --thorough --scripts`.
 
-NOTES.md has the finer rules.
+NOTES.md has the rules that must always hold and a few finer ones, and AGENTS.md shows a programmer
+around the code.

@@ -19,7 +19,7 @@ pub type Value = F64 where -2000.0 <= it <= 2000.0
 // A Value in thousandths of that unit.
 pub type Amount = Int where -2_000_000 <= it <= 2_000_000
 
-// These claims give the limits as NOTES.md does, so that a slip in the table is noticed.
+// These claims give the limits as README.md does, so that a slip in the table is noticed.
 pub fn Quantity.accepts_forecast(self, value: F64) -> Bool {
   claim if self is :temperature { result == (-95.0 <= value <= 200.0) }
   claim if self is :rain { result == (-1.0 <= value <= 900.0) }
