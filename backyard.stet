@@ -53,7 +53,8 @@ pub data Report {
   withheld_months: List<YearMonth>,
 
   // The mean absolute errors of the withheld pairs, if there was a test. The corrected one is that
-  // of the correction that's applied, or if none is, of the last that was tried.
+  // of the correction that's applied, or if none is, of a temperature's curve or rain's threshold
+  // alone.
   raw_error: F64?,
   corrected_error: F64?,
 

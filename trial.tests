@@ -23,7 +23,7 @@ test "a bias that holds in the withheld month is corrected" {
 }
 
 test "a bias that the withheld month doesn't share is rejected" {
-  // For rain the last to be tried is a threshold of zero, which changes nothing.
+  // For rain the error is that of a threshold of zero, which changes nothing.
   (quantity, corrected) = each((Quantity.temperature, 90_000), (Quantity.rain, 0))
   trial = run(quantity, biased_spring(3000, 0))
   expect trial.errors == Errors { raw: 0, corrected, samples: 30 }

@@ -70,8 +70,8 @@ type Report struct {
 	WithheldMonths []Month // Oldest first.
 
 	// The mean absolute errors of the withheld pairs. With TooLittleHistory, both are left at 0.
-	// CorrectedError is that of the correction that's applied. With NoBetter, it's that of the last
-	// one tried, which for rain is the threshold alone.
+	// CorrectedError is that of the correction that's applied. With NoBetter, it's that of the
+	// curve for a temperature, and of the threshold alone for rain.
 	RawError, CorrectedError float64
 
 	// A rain forecast at or below this becomes exactly zero. It's 0 unless the verdict is Applied,
