@@ -134,7 +134,8 @@ are December to February, March to May, June to August and September to November
 
 **It splits the history.** Of a season's months that have any history, the 2nd, 6th, 10th and so on
 are *withheld* for the test. The rest have its *learning* dates and pairs. Each side needs 20 dates,
-or the verdict is "too little history". A date counts once toward that, however many pairs it has.
+or the verdict is "too little history". A date counts once toward that, and in a report's numbers of
+days, however many pairs it has. In the curve, the errors and the misses below, every pair counts.
 
 **It fits a curve,** which matches forecasts to readings by rank. The n learning forecasts are
 sorted and cut into about √n bands. The middle one of each band gives a point, with the reading of
@@ -149,7 +150,7 @@ rain has two corrections to choose from:
 - The *whole correction* is the threshold with the curve. It's only tried if five learning dates
   have a forecast above the threshold.
 - The *threshold alone* makes drizzle zero, and lets other rain keep its amount. If fewer than five
-  learning dates reach the threshold, it's lowered to the fifth highest date's highest forecast. A
+  learning dates have a forecast at or above the threshold, it's lowered just until five do. A
   report has `ThresholdOnly` where this one is applied.
 
 **It tests them.** To *beat* something is to have a smaller total absolute error on the withheld
@@ -215,8 +216,8 @@ A storm level has a cost too, in a yard that's wetter than its forecast. If your
 much, a level of 20 turns 8 into 16, but 15 into only 20, and it leaves 25 as it is.
 
 ## What's proved
-The Stet library is proved to learn, test and answer as "How it works" says, for every input. So are
-these rules, in which amounts and errors are those of the rounded values:
+It's proved, for every input, that the Stet library learns, tests and answers as "How it works"
+says. The rules below are proved too. Their amounts and errors are those of the rounded values.
 - The correction that's applied is the one that won its test, and it was fitted without the withheld
   months. In other seasons forecasts are left as they were, except that negative rain becomes zero.
 - For the same date, a higher forecast never gives a lower result.

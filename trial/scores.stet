@@ -25,8 +25,8 @@ fn pick_winner(mappings: [Mapping], samples: [Sample]) -> (Mapping?, Errors) {
   (none, scores[scores.size - 1])
 }
 
-// Says that the winner is the first mapping to pass its test, and that the errors are its
-// own, or the last mapping's if none did.
+// Says that the winner is the first mapping to pass its test, and that the errors are its own, or
+// the last mapping's if none did.
 spec fn is_outcome(
   winner: Mapping?,
   errors: Errors,
